@@ -5,8 +5,88 @@ import ./regions { Region }
 // A region is read this much at a time, so that a whole chromosome needs little memory.
 const piece_bytes = 1 << 20
 
+// How many letters at the start of a sequence are checked, to see that its lines have the length
+// that the index says.
+const head_letters = 1024
+
+// How far to look for a header at first. The search goes on if that isn't enough.
+const margin_bytes = 256
+
 // The file doesn't have this sequence where the index says.
 pub data StaleIndex { name: Text }
+
+// Fails unless the file, which has `file_size` bytes, agrees with the index about these regions. An
+// index that's left over from another version would otherwise give the wrong letters.
+pub fn check<E>(wanted: [Region], file_size: Size, read_bytes: fn(Span) -> List<u8> fails E)
+    fails E | StaleIndex {
+  for _, sequence in sequences_of(wanted, file_size) {
+    if not has_header(sequence, read_bytes) or not has_end(sequence, file_size, read_bytes) {
+      fail StaleIndex { name: sequence.name }
+    }
+
+    each_piece(sequence, head_of(sequence), read_bytes, _ => {})
+  }
+
+  for region in wanted {
+    each_piece(region.sequence, region.span(), read_bytes, _ => {})
+  }
+}
+
+// Returns the sequences that the regions are in, once each. They all have to fit in the file.
+fn sequences_of(wanted: [Region], file_size: Size) -> Map<Text, Sequence> {
+  var sequences = Map<Text, Sequence>()
+  for region in wanted {
+    if region.sequence.end() > file_size { fail StaleIndex { name: region.sequence.name } }
+    sequences[region.sequence.name] = region.sequence
+  }
+
+  sequences
+}
+
+fn head_of(sequence: Sequence) -> Span { sequence.span_of(0, min(sequence.length, head_letters)) }
+
+fn before_start(sequence: Sequence, size: Int) -> Span {
+  Span { from: max(sequence.offset - size, 0), to: sequence.offset }
+}
+
+// This begins with the sequence's last byte, or with the end of its header if it's empty.
+fn from_end(sequence: Sequence, size: Int, file_size: Size) -> Span {
+  Span { from: sequence.end() - 1, to: min(sequence.end() + size, file_size) }
+}
+
+// Whether the line before the first letter is a header with this sequence's name.
+fn has_header<E>(sequence: Sequence, read_bytes: fn(Span) -> List<u8> fails E) -> Bool fails E {
+  var size = margin_bytes
+  loop {
+    span = before_start(sequence, size)
+    bytes = read_bytes(span)
+    lines = bytes.strip_suffix("\n") else return false
+    if lines.find_last('\n') is some(at) { return is_header_of(sequence, lines[at + 1..]) }
+    if span.from == 0 { return is_header_of(sequence, lines) }
+    size *= 2
+  }
+}
+
+fn is_header_of(sequence: Sequence, line: [u8]) -> Bool {
+  fasta.name_in_header(line) is some(name) and name == sequence.name.bytes
+}
+
+// Whether the last letter is there, with only blanks between it and the next header or the end.
+fn has_end<E>(sequence: Sequence, file_size: Size, read_bytes: fn(Span) -> List<u8> fails E) -> Bool
+    fails E {
+  var size = margin_bytes
+  loop {
+    span = from_end(sequence, size, file_size)
+    bytes = read_bytes(span)
+    if sequence.length > 0 and not fasta.is_letter(bytes[0]) { return false }
+    if bytes[1..].find_where(byte => not fasta.is_blank(byte)) is some(blanks) {
+      return bytes[blanks..].starts_with("\n>")
+    }
+
+    if span.to == file_size { return true }
+    size *= 2
+  }
+}
 
 // Passes each region to `add` as a FASTA record, with `width` letters in a line, or all of them if
 // that's 0.

@@ -23,6 +23,12 @@ pub fn Sequence.span_of(self, from: Size, to: Size) -> Span {
   Span { from: @offset_of(from), to: @offset_of(to - 1) + 1 }
 }
 
+// Returns the offset just after the last letter.
+pub fn Sequence.end(self) -> Size { @span_of(0, @length).to }
+
+// A sequence's name is the first word of its header.
+pub fn name_in_header(line: [u8]) -> [u8]? { (try line.strip_prefix(">")).words().first() }
+
 // Any printable character can be in a sequence, except the one that begins a header.
 pub fn is_letter(byte: u8) -> Bool { '!' <= byte <= '~' and byte != '>' }
 

@@ -2,6 +2,7 @@
 import cli
 import io
 import ./answer
+import ./fasta { Span }
 import ./index
 import ./regions
 
@@ -47,14 +48,12 @@ fn get(source: Path, operands: [Text], options: Get) {
   known = index.parse(io.read(index_path(source, options.index)))
   wanted = titles.map(title => regions.resolve(known, title))
   file = io.open(source)
-  io.with_stdout(
-    add => answer.write(
-      wanted,
-      options.width,
-      span => file.read_exact(span.from, span.size()) else fail file.error(:changed),
-      add,
-    )
-  )
+  answer.check(wanted, file.size(), span => read_span(file, span))
+  io.with_stdout(add => answer.write(wanted, options.width, span => read_span(file, span), add))
+}
+
+fn read_span(file: io.File, span: Span) -> List<u8> {
+  file.read_exact(span.from, span.size()) else fail file.error(:changed)
 }
 
 fn run() {

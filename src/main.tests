@@ -82,3 +82,38 @@ test "a request that can't be answered prints nothing" with scenarios {
       == refused(1, "line 1 of the index: no FASTA file has a sequence with these numbers")
   })
 }
+
+test "an index of another version of the source is refused" with scenarios {
+  (a, b) = (genomes.letters(1, 100), genomes.letters(2, 100))
+  with_genome(Genome { sequences: [("a", a), ("b", b)] }, () => {
+    other = each(
+      Genome { sequences: [("b", b), ("a", a)] },  // Only the names have moved.
+      Genome { sequences: [("a", a + "A"), ("b", b)] },
+      Genome { sequences: [("a", a[..99]), ("b", b)] },
+      Genome { sequences: [("a", a[..70])] },
+      Genome { sequences: [("a", a), ("b", b)], width: 70 },  // It starts and ends where it did.
+      Genome { sequences: [("a", a), ("b", b)], line_break: "\r\n" },
+      Genome { sequences: [] },
+    )
+
+    write_file("ref.fa", other.files().0)
+    expect run_get("a:62-65") == refused(1, "the index doesn't match the source at a")
+  })
+}
+
+test "a short line deep in a region is found before anything is printed" with scenarios {
+  with_genome(sample(), () => {
+    var bytes = sample().files().0.into_bytes()
+    bytes[9000] = '\n'
+    write_file("ref.fa", bytes)
+    expect run_get("chr2 chr1") == refused(1, "the index doesn't match the source at chr1")
+  })
+}
+
+test "long headers, blank lines and a missing last line break are accepted" with scenarios {
+  with_genome(sample(), () => {
+    write_file("ref.fa", ">a {"x".repeat(9000)}\nAC\nG{"\n".repeat(9000)}>b\nTT")
+    write_file("ref.fa.fai", "a\t3\t9004\t2\t3\nb\t2\t18011\t2\t2\n")
+    expect run_get("a b") == printed(">a\nACG\n>b\nTT\n")
+  })
+}
