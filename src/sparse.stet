@@ -1,0 +1,139 @@
+// The file that jobs share. It's a sparse copy of one version of the source, after some
+// bookkeeping.
+//
+//   header      a page that says which version this is, and its block size. It never changes
+//   tally       a page of counts for the report
+//   states      a byte for each block. A lock on that byte is the right to copy the block
+//   checksums   a CRC-32C for each block
+//   blocks      the source's bytes, with holes where nothing has been copied
+//
+// A state is one byte so that no reader and no power cut can see half of a change to it.
+import bytes { Bytes }
+import crc
+import io
+import ./blocks { BlockSize, Grid, page_bytes }
+import ./fasta { Span }
+import ./source { Stamp }
+
+const magic = "fillref sparse copy\n"
+const states_at = 2 * page_bytes
+const checksum_bytes = 4
+
+data Header { stamp: Stamp, block_size: BlockSize }
+
+Header is Bytes { is_saved = true }
+
+// A block is `claimed` while a job copies it, and stays so if that job dies. It's `recovered` once
+// another job has finished it.
+pub table State | byte: u8 | is_ready: Bool {
+  missing       | 0        | false
+  claimed       | 1        | false
+  ready         | 2        | true
+  recovered     | 3        | true
+}
+
+// The file holds something that no job wrote.
+pub data Damaged {}
+
+pub type SparseCopy { file: io.File, pub readonly stamp: Stamp, pub readonly grid: Grid }
+
+fn SparseCopy.of(take file: io.File, header: Header) -> SparseCopy {
+  grid = Grid { file_size: header.stamp.size, block_size: header.block_size }
+  SparseCopy { file, stamp: header.stamp, grid }
+}
+
+fn SparseCopy.checksums_at(self) -> Int { states_at + @grid.count().round_up(page_bytes) }
+
+fn SparseCopy.blocks_at(self) -> Int {
+  @checksums_at() + (checksum_bytes * @grid.count()).round_up(page_bytes)
+}
+
+fn SparseCopy.total_size(self) -> Int { @blocks_at() + @grid.file_size }
+
+// Makes an empty file into a copy that has no blocks yet. It's up to the caller to sync it.
+pub fn format(take file: io.File, stamp: Stamp, block_size: BlockSize) {
+  header = Header { stamp, block_size }
+  local = SparseCopy.of(file, header)
+
+  // The tally's page is written now, so that a full disk doesn't stop jobs from being counted.
+  var start = concat([magic, bytes.encode(header)])
+  start.grow_to(states_at, 0)
+  local.file.write_at(0, start)
+  local.file.resize(local.total_size())
+  local.file.close()
+}
+
+pub fn SparseCopy.open(take file: io.File) -> SparseCopy {
+  page = file.read_exact(0, page_bytes) else fail Damaged {}
+  if not page.starts_with(magic) { fail Damaged {} }
+  var at: Int = magic.size
+  header = bytes.try_decode_at<Header>(page, edit at) else fail Damaged {}
+  local = SparseCopy.of(file, header)
+  if local.file.size() != local.total_size() { fail Damaged {} }
+  local
+}
+
+fn SparseCopy.read_at(self, at: Int, size: Int) -> List<u8> {
+  @file.read_exact(at, size) else fail Damaged {}
+}
+
+// States
+
+pub fn SparseCopy.state(self, block: Size) -> State {
+  require block < @grid.count()
+
+  state_from(@read_at(states_at + block, 1)[0])
+}
+
+fn state_from(byte: u8) -> State {
+  State.all.first_where(state => state.byte == byte) else fail Damaged {}
+}
+
+pub fn SparseCopy.set_state(self, block: Size, state: State) {
+  require block < @grid.count()
+
+  @file.write_at(states_at + block, [state.byte])
+}
+
+// Locks
+
+// Returns false if another job has the block. The kernel lets go of a job's locks when it dies.
+pub fn SparseCopy.try_lock(self, block: Size) -> Bool { @try_lock_byte(states_at + block) }
+
+pub fn SparseCopy.unlock(self, block: Size) { @unlock_byte(states_at + block) }
+
+fn SparseCopy.try_lock_byte(self, at: Int) -> Bool {
+  match Disk.lock(@file.handle, at, 1, :exclusive) {
+    :done => true
+    :failed(:busy) => false
+    :failed(reason) => fail @file.error(reason)
+  }
+}
+
+fn SparseCopy.unlock_byte(self, at: Int) {
+  if Disk.lock(@file.handle, at, 1, :unlock) is :failed(reason) { fail @file.error(reason) }
+}
+
+// Contents
+
+pub fn SparseCopy.write_block(self, block: Size, contents: [u8]) {
+  span = @grid.span_of(block)
+  if contents.size != span.size() { panic("a block is written whole") }
+  @file.write_at(@blocks_at() + span.from, contents)
+  @file.write_at(@checksums_at() + checksum_bytes * block, crc.crc32c(0, contents).le_bytes())
+}
+
+pub fn SparseCopy.sync(self) { @file.sync() }
+
+// Fails unless a ready block still holds what was copied into it.
+pub fn SparseCopy.verify(self, block: Size) {
+  saved = @read_at(@checksums_at() + checksum_bytes * block, checksum_bytes)
+  if saved.le32(0) != crc.crc32c(0, @read(@grid.span_of(block))) { fail Damaged {} }
+}
+
+// Returns the bytes at these offsets of the source. Their blocks have to be ready.
+pub fn SparseCopy.read(self, span: Span) -> List<u8> {
+  require span.to <= @grid.file_size
+
+  @read_at(@blocks_at() + span.from, span.size())
+}
