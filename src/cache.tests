@@ -1,0 +1,46 @@
+import file_details
+import system { FakeDisk }
+
+with Fs, Disk, FileInfo, FileControl = FakeDisk.new()
+
+fn open_copy(path: Path, block_size: BlockSize = 4096) -> SparseCopy {
+  Slot.of("cache", path).open(Source.open(path), block_size)
+}
+
+test "a copy is shared by every name of its source, and keeps its first block size" {
+  io.save("ref", "old")
+  file_details.make_symlink("ref", "link")
+  open_copy("ref").set_state(0, :ready)
+
+  again = open_copy("link", 8192)
+  expect again.state(0) == :ready and again.grid.block_size == 4096
+}
+
+test "two sources of one name have a copy each" {
+  io.make_folders("other")
+  io.save("ref", "one")
+  io.save("other/ref", "two")
+  open_copy("ref").set_state(0, :ready)
+  expect open_copy("other/ref").state(0) == :missing
+  expect open_copy("ref").state(0) == :ready
+}
+
+test "a new version gets a new copy, while the old one can still be read" {
+  io.save("ref", "old")
+  before = open_copy("ref")
+  before.set_state(0, :ready)
+
+  io.save("ref", "new")
+  expect open_copy("ref").state(0) == :missing and before.state(0) == :ready
+  expect io.list_names("cache").size == 1
+}
+
+test "a job that opened an old version leaves the new version's copy alone" {
+  io.save("ref", "old")
+  late = Source.open("ref")
+  io.save("ref", "newer")
+  open_copy("ref").set_state(0, :ready)
+
+  expect Slot.of("cache", "ref").open(late, 4096) fails source.Changed {}
+  expect open_copy("ref").state(0) == :ready
+}
