@@ -32,6 +32,19 @@ pub fn check<E>(wanted: [Region], file_size: Size, read_bytes: fn(Span) -> List<
   }
 }
 
+// Returns the bytes that `check` and `write` will read, so that they can all be fetched together.
+// `check` only reads more if it meets a very long header, or a long run of blank lines.
+pub fn needed_spans(wanted: [Region], file_size: Size) -> List<Span> {
+  var spans = wanted.map(region => region.span())
+  for _, sequence in sequences_of(wanted, file_size) {
+    spans.push(before_start(sequence, margin_bytes))
+    spans.push(head_of(sequence))
+    spans.push(from_end(sequence, margin_bytes, file_size))
+  }
+
+  spans
+}
+
 // Returns the sequences that the regions are in, once each. They all have to fit in the file.
 fn sequences_of(wanted: [Region], file_size: Size) -> Map<Text, Sequence> {
   var sequences = Map<Text, Sequence>()

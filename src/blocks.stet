@@ -5,8 +5,7 @@ import ./fasta { Span }
 pub const page_bytes = 4096
 
 // A job holds a block in memory while it copies it.
-pub type BlockSize = Int
-  where page_bytes <= it <= 1 << 30 and it % page_bytes == 0, "must be a multiple of 4K, up to 1G"
+pub type BlockSize = Int where page_bytes <= it <= 1 << 30 and it % page_bytes == 0
 
 pub data Grid { file_size: Size, block_size: BlockSize }
 

@@ -1,31 +1,58 @@
 // The command line, and the exit code and message for each way that a command can fail.
 import cli
 import io
+import settings
 import ./answer
-import ./fasta { Span }
+import ./blocks { BlockSize }
+import ./cache
+import ./fill { Job }
 import ./index
 import ./regions
+import ./source { Source }
+import ./sparse
 
-// Reads stretches of a huge FASTA file.
+// Reads stretches of a huge FASTA file through a sparse local copy, which jobs fill together.
 type Command =
   | get(source: cli.File, region: List<Text>, Get)  // print regions, such as chr1:100-200, as FASTA
 
 data Get {
-  index: cli.File?,          // the source's index, if it isn't SOURCE.fai
+  cache: cli.File,  // the local folder that the jobs share
+  index: cli.File?,  // the source's index, if it isn't SOURCE.fai
   regions: cli.FileOrDash?,  // more regions, one on each line
-  width: Size = 60,          // letters in a line of output, or 0 for one line
+  width: Size = 60,  // letters in a line of output, or 0 for one line
+  block_size: BlockOption = BlockOption { bytes: 256 << 10 },  // for a new copy
 }
 
 Command is cli.Cli
-Get is cli.Cli { regions as "-r --regions FILE", width as "-w --width N" }
+
+Get is cli.Cli {
+  cache as "-c --cache DIR"
+  regions as "-r --regions FILE"
+  width as "-w --width N"
+  block_size as "--block-size SIZE"
+}
+
+// A block size as people write it, such as 64K or 1M.
+data BlockOption { bytes: BlockSize }
+
+BlockOption is Shown, FromText {
+  misfit = "must be a multiple of 4K, up to 1G"
+
+  fn text(self) -> Text { "{@bytes >> 10}K" }
+
+  fn read(text: Str) -> BlockOption? {
+    BlockOption { bytes: try BlockSize.of(try settings.SizeBase.binary.parse_size(text)) }
+  }
+}
 
 table Exit    | code: u8 {
   bad_request | 1
   file_error  | 3
+  try_later   | 4
 }
 
-fn index_path(source: Path, chosen: cli.File?) -> Path {
-  if chosen is some(file) { file.path() } else { "{source}.fai" }
+fn index_path(source_path: Path, chosen: cli.File?) -> Path {
+  if chosen is some(file) { file.path() } else { "{source_path}.fai" }
 }
 
 fn read_titles(list: Path?) -> List<Text> {
@@ -37,7 +64,7 @@ fn read_titles(list: Path?) -> List<Text> {
   titles
 }
 
-fn get(source: Path, operands: [Text], options: Get) {
+fn get(source_path: Path, folder: Path, operands: [Text], options: Get) {
   var titles = copy operands
   if options.regions is some(list) {
     titles.append(read_titles(list.path()))
@@ -45,20 +72,21 @@ fn get(source: Path, operands: [Text], options: Get) {
     fail cli.invalid("fillref", "name a region, or a file of them with --regions")
   }
 
-  known = index.parse(io.read(index_path(source, options.index)))
+  known = index.parse(io.read(index_path(source_path, options.index)))
   wanted = titles.map(title => regions.resolve(known, title))
-  file = io.open(source)
-  answer.check(wanted, file.size(), span => read_span(file, span))
-  io.with_stdout(add => answer.write(wanted, options.width, span => read_span(file, span), add))
-}
+  origin = Source.open(source_path)
+  file_size = origin.stamp.size
+  local = cache.Slot.of(folder, source_path).open(origin, options.block_size.bytes)
 
-fn read_span(file: io.File, span: Span) -> List<u8> {
-  file.read_exact(span.from, span.size()) else fail file.error(:changed)
+  var job = Job.new(origin, local)
+  job.fill(answer.needed_spans(wanted, file_size))
+  answer.check(wanted, file_size, span => job.fill_and_read(span))
+  io.with_stdout(add => answer.write(wanted, options.width, span => job.read(span), add))
 }
 
 fn run() {
   match cli.read<Command>("fillref") {
-    :get(source, titles, options) => get(source.path(), titles, options)
+    :get(file, titles, options) => get(file.path(), options.cache.path(), titles, options)
   }
 }
 
@@ -71,6 +99,8 @@ fn main() -> u8 {
       index.Invalid(e) => stop(:bad_request, "line {e.line_number} of the index: {e.flaw.message}")
       regions.Invalid(e) => stop(:bad_request, "region {e.title}: {e.flaw.message}")
       answer.StaleIndex(e) => stop(:bad_request, "the index doesn't match the source at {e.name}")
+      source.Changed(_) => stop(:try_later, "the source changed")
+      sparse.Damaged(_) => stop(:file_error, "the local copy is damaged")
       io.Error(e) => stop(:file_error, "{e}")
     }
   }

@@ -15,7 +15,7 @@ fn with_genome(genome: Genome, scene: fn()) {
   })
 }
 
-fn get_command(arguments: Str) -> Text { "get ref.fa {arguments}" }
+fn get_command(arguments: Str) -> Text { "get ref.fa --cache cache --block-size 4K {arguments}" }
 
 fn run_get(arguments: Str) -> CommandResult { run_command(get_command(arguments)) }
 
