@@ -4,7 +4,7 @@ import system { FakeDisk }
 with Fs, Disk, FileInfo, FileControl = FakeDisk.new()
 
 fn open_copy(path: Path, block_size: BlockSize = 4096) -> SparseCopy {
-  Slot.of("cache", path).open(Source.open(path), block_size)
+  open("cache", Source.open(path), block_size)
 }
 
 test "a copy is shared by every name of its source, and keeps its first block size" {
@@ -41,6 +41,6 @@ test "a job that opened an old version leaves the new version's copy alone" {
   io.save("ref", "newer")
   open_copy("ref").set_state(0, :ready)
 
-  expect Slot.of("cache", "ref").open(late, 4096) fails source.Changed {}
+  expect open("cache", late, 4096) fails source.Changed {}
   expect open_copy("ref").state(0) == :ready
 }

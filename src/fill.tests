@@ -11,7 +11,7 @@ fn new_job() -> Job {
   }
 
   origin = Source.open("ref")
-  local = cache.Slot.of("cache", "ref").open(origin, 4096)
+  local = cache.open("cache", origin, 4096)
   Job.new(origin, local)
 }
 

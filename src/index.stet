@@ -1,5 +1,6 @@
 // The index of a FASTA file, in the .fai format of samtools. Each line has five fields with tabs
 // between them: a sequence's name, its length, its offset, and the letters and bytes in a line.
+import io
 import ./fasta { Sequence }
 
 pub type Index { pub readonly sequences: Map<Text, Sequence> }
@@ -11,6 +12,11 @@ pub table Flaw    | message: LogLine {
 }
 
 pub data Invalid { line_number: Int, flaw: Flaw }
+
+// Reads the index that the user chose, or else the one beside the source.
+pub fn load(source_path: Path, chosen: Path?) -> Index {
+  parse(io.read(chosen else "{source_path}.fai"))
+}
 
 pub fn parse(contents: [u8]) -> Index {
   var sequences = Map<Text, Sequence>(), line_number = 0

@@ -4,11 +4,10 @@ import io
 import settings
 import ./answer
 import ./blocks { BlockSize }
-import ./cache
-import ./fill { Job }
 import ./index
+import ./lookup
 import ./regions
-import ./source { Source }
+import ./source
 import ./sparse
 
 // Reads stretches of a huge FASTA file through a sparse local copy, which jobs fill together.
@@ -51,10 +50,6 @@ table Exit    | code: u8 {
   try_later   | 4
 }
 
-fn index_path(source_path: Path, chosen: cli.File?) -> Path {
-  if chosen is some(file) { file.path() } else { "{source_path}.fai" }
-}
-
 fn read_titles(list: Path?) -> List<Text> {
   var titles = List<Text>()
   io.reader_or_stdin(list).each_line(line => {
@@ -64,7 +59,7 @@ fn read_titles(list: Path?) -> List<Text> {
   titles
 }
 
-fn get(source_path: Path, folder: Path, operands: [Text], options: Get) {
+fn get(source_path: Path, operands: [Text], options: Get) {
   var titles = copy operands
   if options.regions is some(list) {
     titles.append(read_titles(list.path()))
@@ -72,21 +67,19 @@ fn get(source_path: Path, folder: Path, operands: [Text], options: Get) {
     fail cli.invalid("fillref", "name a region, or a file of them with --regions")
   }
 
-  known = index.parse(io.read(index_path(source_path, options.index)))
-  wanted = titles.map(title => regions.resolve(known, title))
-  origin = Source.open(source_path)
-  file_size = origin.stamp.size
-  local = cache.Slot.of(folder, source_path).open(origin, options.block_size.bytes)
-
-  var job = Job.new(origin, local)
-  job.fill(answer.needed_spans(wanted, file_size))
-  answer.check(wanted, file_size, span => job.fill_and_read(span))
-  io.with_stdout(add => answer.write(wanted, options.width, span => job.read(span), add))
+  lookup.print_regions(lookup.Request {
+    source_path,
+    index_path: options.index?.path(),
+    cache_folder: options.cache.path(),
+    titles,
+    width: options.width,
+    block_size: options.block_size.bytes,
+  })
 }
 
 fn run() {
   match cli.read<Command>("fillref") {
-    :get(file, titles, options) => get(file.path(), options.cache.path(), titles, options)
+    :get(file, titles, options) => get(file.path(), titles, options)
   }
 }
 
@@ -99,7 +92,8 @@ fn main() -> u8 {
       index.Invalid(e) => stop(:bad_request, "line {e.line_number} of the index: {e.flaw.message}")
       regions.Invalid(e) => stop(:bad_request, "region {e.title}: {e.flaw.message}")
       answer.StaleIndex(e) => stop(:bad_request, "the index doesn't match the source at {e.name}")
-      source.Changed(_) => stop(:try_later, "the source changed")
+      source.Changed(_) => stop(:try_later, "the source is still being written, so try again later")
+      sparse.Removed(_) => stop(:try_later, "the local copy keeps being removed")
       sparse.Damaged(_) => stop(:file_error, "the local copy is damaged")
       io.Error(e) => stop(:file_error, "{e}")
     }

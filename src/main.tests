@@ -1,5 +1,6 @@
 // These tests run the real main on a simulated machine.
-import server/scenarios { CommandResult, run_command, write_file }
+import sim
+import server/scenarios { CommandResult, main_host, run_command, write_file }
 import ./genomes { Genome, sample }
 
 fn install(genome: Genome) {
@@ -115,5 +116,51 @@ test "long headers, blank lines and a missing last line break are accepted" with
     write_file("ref.fa", ">a {"x".repeat(9000)}\nAC\nG{"\n".repeat(9000)}>b\nTT")
     write_file("ref.fa.fai", "a\t3\t9004\t2\t3\nb\t2\t18011\t2\t2\n")
     expect run_get("a b") == printed(">a\nACG\n>b\nTT\n")
+  })
+}
+
+// A source that changes
+
+// A file operation that is held up for 30 s fails, so a pause has to be shorter than that.
+const longest_pause = 20s
+
+// Overwrites the source in place, as another program would.
+fn rewrite_source(genome: Genome) {
+  main_host().run_function(() => {
+    io.open_to_write("ref.fa").write_at(0, genome.files().0) catch e { panic("{e}") }
+  })
+}
+
+test "blocks of the old version aren't used for the new one" with scenarios {
+  with_genome(sample(1), () => {
+    expect run_get("chr1:5000-6000") == printed(sample(1).record("chr1", 5000, 6000))
+    rewrite_source(sample(2))
+    expect run_get("chr1:1-18000") == printed(sample(2).record("chr1", 1, 18_000))
+  })
+}
+
+test "whenever the source changes, an answer is all old or all new" with scenarios {
+  with_genome(sample(1), () => {
+    if each(false, true) { expect run_get("chr1:1-1").exit_code == 0 }
+    is_in_place = each(false, true)
+    operation = each(1..=150)
+    (paused, other) = sim.pause_at_file_operation(
+      operation,
+      longest_pause,
+      () => run_get("chr1:1-18000"),
+      _ => {
+        if is_in_place { rewrite_source(sample(2)) } else { install(sample(2)) }
+
+        // Half of the time, another job makes the new version's copy meanwhile.
+        if is_in_place { none } else { some(run_get("chr1:9000-9001")) }
+      },
+    )
+
+    if operation == 150 { expect other is none }  // So no operation was left out.
+    expect paused.exit_code == 0
+    expect [1, 2].any(seed => paused.stdout == sample(seed).record("chr1", 1, 18_000))
+    if other is not none {
+      expect run_get("chr1:1-18000") == printed(sample(2).record("chr1", 1, 18_000))
+    }
   })
 }

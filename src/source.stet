@@ -2,7 +2,12 @@
 import file_details
 import io
 import system { FileTime }
+import tasks
 import ./fasta { Span }
+
+// These are longer than a tick of the clock that stamps a file: on Linux's own disks, and on any.
+const fine_tick = 50ms
+const coarse_tick = 2.1s
 
 // One version of a file. `changed` is its ctime, which an edit moves even if it puts `modified`
 // back. The device is left out, since a network folder gets a new one each time it's mounted.
@@ -11,12 +16,17 @@ pub data Stamp { size: Size, inode: Int, modified: FileTime, changed: FileTime }
 // The source is no longer the version that was opened.
 pub data Changed {}
 
-pub type Source { path: Path, file: io.File, pub readonly stamp: Stamp }
+pub type Source {
+  path: Path,
+  file: io.File,
+  pub readonly real_path: Text,
+  pub readonly stamp: Stamp,
+}
 
 pub fn Source.open(path: Path) -> Source {
   file = file_details.open_regular_file(path)
   stamp = stamp_of(file)
-  Source { path, file, stamp }
+  Source { path, file, real_path: io.real_path(path), stamp }
 }
 
 fn stamp_of(file: io.File) -> Stamp {
@@ -35,3 +45,16 @@ pub fn Source.read(self, span: Span) -> List<u8> {
 pub fn Source.confirm(self) {
   if stamp_of(file_details.open_regular_file(@path)) != @stamp { fail Changed {} }
 }
+
+// Like `confirm`, and also makes sure that any later write will change the stamp. One might not if
+// it came in the same tick as the last, or was already under way, or went through a mapping.
+// Waiting out a tick, in place of comparing times, works even if a server's clock is wrong.
+pub fn Source.settle(self) {
+  has_fine_clock = @stamp.changed.subsecond_nanos != 0 and @has_writer() is not none
+  _ = tasks.sleep(if has_fine_clock { fine_tick } else { coarse_tick })
+  if @has_writer() == true { fail Changed {} }
+  @confirm()
+}
+
+// Linux only tells this to the file's owner, on a local disk, and not through a link.
+fn Source.has_writer(self) -> Bool? { io.is_open_for_writing(system.any_path(@real_path)) }

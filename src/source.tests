@@ -34,3 +34,13 @@ test "a read past the end of a file that was cut is a change" {
   io.open_to_write("ref").resize(2)
   expect source.read(Span { from: 1, to: 3 }) fails Changed {}
 }
+
+test "a source isn't settled while it's open for writing, even by way of a link" {
+  _ = opened()
+  file_details.make_symlink("ref", "link")
+  source = Source.open(if each(true, false) { "ref" } else { "link" })
+  writer = io.open_to_write("ref")
+  expect source.settle() fails Changed {}
+  writer.close()
+  source.settle()
+}

@@ -35,6 +35,9 @@ pub table State | byte: u8 | is_ready: Bool {
 // The file holds something that no job wrote.
 pub data Damaged {}
 
+// The file is no longer in the cache, so nothing more can be saved in it.
+pub data Removed {}
+
 pub type SparseCopy { file: io.File, pub readonly stamp: Stamp, pub readonly grid: Grid }
 
 fn SparseCopy.of(take file: io.File, header: Header) -> SparseCopy {
@@ -123,7 +126,9 @@ pub fn SparseCopy.write_block(self, block: Size, contents: [u8]) {
   @file.write_at(@checksums_at() + checksum_bytes * block, crc.crc32c(0, contents).le_bytes())
 }
 
-pub fn SparseCopy.sync(self) { @file.sync() }
+pub fn SparseCopy.sync(self) {
+  @file.sync() catch io.Error { reason: :missing, .. } { fail Removed {} }
+}
 
 // Fails unless a ready block still holds what was copied into it.
 pub fn SparseCopy.verify(self, block: Size) {

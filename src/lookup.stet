@@ -1,0 +1,65 @@
+// The get command. A job gathers every block that it needs into the copy of one version, and only
+// then prints. So if the source changes, it can start over with nothing to take back.
+import io
+import tasks
+import ./answer
+import ./blocks { BlockSize }
+import ./cache
+import ./fill { Job }
+import ./index
+import ./regions { Region }
+import ./source { Source }
+import ./sparse
+
+const max_attempts = 3
+const retry_pause = 1s
+
+pub data Request {
+  source_path: Path,
+  index_path: Path?,
+  cache_folder: Path,
+  titles: List<Text>,
+  width: Size,
+  block_size: BlockSize,
+}
+
+// A job that has all of the blocks for these regions.
+data Gathered { job: Job, wanted: List<Region> }
+
+pub fn print_regions(request: Request) {
+  Gathered { job, wanted } = gather_with_retries(request)
+  io.with_stdout(add => answer.write(wanted, request.width, span => job.read(span), add))
+}
+
+fn gather_with_retries(request: Request) -> Gathered {
+  for _ in 1..max_attempts {
+    return gather(request) catch failure {
+      match failure {
+        source.Changed(_) => Log.line("fillref: the source is changing, so this job starts over")
+        sparse.Removed(_) => Log.line("fillref: the copy was removed, so this job starts over")
+        else => fail failure
+      }
+
+      _ = tasks.sleep(retry_pause)
+      continue
+    }
+  }
+
+  gather(request)
+}
+
+fn gather(request: Request) -> Gathered {
+  origin = Source.open(request.source_path)
+  file_size = origin.stamp.size
+  known = index.load(request.source_path, request.index_path)
+
+  // If the source has changed by now, the index may be the next version's.
+  origin.confirm()
+  wanted = request.titles.map(title => regions.resolve(known, title))
+  local = cache.open(request.cache_folder, origin, request.block_size)
+
+  var job = Job.new(origin, local)
+  job.fill(answer.needed_spans(wanted, file_size))
+  answer.check(wanted, file_size, span => job.fill_and_read(span))
+  Gathered { job, wanted }
+}
