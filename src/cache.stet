@@ -17,7 +17,14 @@ fn copy_path(folder: Path, origin: Source) -> Path {
 // `block_size` is only for a new one.
 pub fn open(folder: Path, origin: Source, block_size: BlockSize) -> SparseCopy {
   path = copy_path(folder, origin)
-  if find(path, origin.stamp) is some(local) { return local }
+  local = find(path, origin.stamp) else find_or_make(folder, path, origin, block_size)
+
+  // The job that made the copy may have died before its name was on the disk.
+  io.sync_parent(path)
+  local
+}
+
+fn find_or_make(folder: Path, path: Path, origin: Source, block_size: BlockSize) -> SparseCopy {
   io.make_folders(folder)
   _turn = io.lock("{folder}/")
   if find(path, origin.stamp) is some(local) { return local }
@@ -25,7 +32,14 @@ pub fn open(folder: Path, origin: Source, block_size: BlockSize) -> SparseCopy {
   // This also stops a job that has been held up from throwing away a newer version's copy.
   origin.settle()
   renew(folder, path, origin.stamp, block_size)
-  SparseCopy.open(io.open_to_write(path, create: false))
+  find(path, origin.stamp) else fail sparse.Damaged {}
+}
+
+// Removes a copy that can't be trusted, unless another job has already replaced it.
+pub fn discard(folder: Path, origin: Source, local: SparseCopy) {
+  path = copy_path(folder, origin)
+  _turn = io.lock("{folder}/")
+  if local.is_at(path) { io.remove(path) }
 }
 
 fn find(path: Path, stamp: Stamp) -> SparseCopy? {
@@ -44,5 +58,9 @@ fn renew(folder: Path, path: Path, stamp: Stamp, block_size: BlockSize) {
   io.remove(path, durable: false)   // This comes first, in case the old copy has filled the disk.
   io.remove(draft, durable: false)  // A job may have died while it was making one.
   sparse.format(io.open_to_write(draft, durable: false), stamp, block_size)
-  io.rename(draft, path)
+  io.rename(draft, path) catch failure {
+    // It may have its name and not be on the disk, and no job should build on that.
+    io.remove(path)
+    fail failure
+  }
 }

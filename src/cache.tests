@@ -44,3 +44,14 @@ test "a job that opened an old version leaves the new version's copy alone" {
   expect open("cache", late, 4096) fails source.Changed {}
   expect open_copy("ref").state(0) == :ready
 }
+
+test "discarding a copy that has been replaced leaves the new one" {
+  io.save("ref", "old")
+  bad = open_copy("ref")
+  discard("cache", Source.open("ref"), bad)
+  expect io.list_names("cache").is_empty()
+
+  open_copy("ref").set_state(0, :ready)
+  discard("cache", Source.open("ref"), bad)
+  expect open_copy("ref").state(0) == :ready
+}

@@ -17,7 +17,11 @@ data Claim { block: Size, was_abandoned: Bool }
 type Turn = ready | busy | claimed(Claim)
 
 // `checked` has the blocks that this job has found to be ready and intact.
-pub type Job { origin: Source, pub readonly local: SparseCopy, checked: Set<Size> = Set() }
+pub type Job {
+  pub readonly origin: Source,
+  pub readonly local: SparseCopy,
+  checked: Set<Size> = Set(),
+}
 
 pub fn Job.new(take origin: Source, take local: SparseCopy) -> Job {
   require origin.stamp == local.stamp
@@ -30,6 +34,10 @@ pub fn Job.fill(edit self, spans: [Span]) {
   needed = @local.grid.cover(spans).filter(block => not @checked.has(block))
   if needed.is_empty() { return }
   @gather(needed)
+
+  // This saves the marks, even those of a job that died before it could. So a power cut never makes
+  // anyone fetch a block that has been in an answer.
+  @local.sync()
   for block in needed {
     @local.verify(block)
     @checked.add(block)
@@ -70,7 +78,7 @@ fn Job.gather(self, needed: [Size]) {
 
 // Copies each block that's neither ready nor locked, and returns the locked ones.
 fn Job.copy_free_blocks(self, pending: [Size]) -> List<Size> {
-  var skipped = List<Size>(), batch = List<Claim>(), has_copied = false
+  var skipped = List<Size>(), batch = List<Claim>()
   for position, block in pending {
     match try_claim(@local, block) {
       :ready => {}
@@ -82,12 +90,9 @@ fn Job.copy_free_blocks(self, pending: [Size]) -> List<Size> {
     if is_full or (position == pending.size - 1 and not batch.is_empty()) {
       copy_batch(@origin, @local, batch)
       batch.clear()
-      has_copied = true
     }
   }
 
-  // Each batch's sync saves the marks of the one before it, and this saves the last one's.
-  if has_copied { @local.sync() }
   skipped
 }
 

@@ -28,9 +28,9 @@ test "a job copies only the blocks that it needs" {
 test "a ready block isn't written again" {
   var first = new_job(), second = new_job()
   first.fill([everything])
-  changes = Disk.changes_tried
+  writes = Disk.write_at.calls.size
   expect second.fill_and_read(everything) == io.read("ref")
-  expect Disk.changes_tried == changes
+  expect Disk.write_at.calls.size == writes
 }
 
 test "a job skips a block that another is copying, and then waits for it" {

@@ -37,6 +37,7 @@ fn gather_with_retries(request: Request) -> Gathered {
       match failure {
         source.Changed(_) => Log.line("fillref: the source is changing, so this job starts over")
         sparse.Removed(_) => Log.line("fillref: the copy was removed, so this job starts over")
+        sparse.Damaged(_) => Log.line("fillref: the copy was damaged, so this job starts over")
         else => fail failure
       }
 
@@ -50,7 +51,6 @@ fn gather_with_retries(request: Request) -> Gathered {
 
 fn gather(request: Request) -> Gathered {
   origin = Source.open(request.source_path)
-  file_size = origin.stamp.size
   known = index.load(request.source_path, request.index_path)
 
   // If the source has changed by now, the index may be the next version's.
@@ -59,7 +59,21 @@ fn gather(request: Request) -> Gathered {
   local = cache.open(request.cache_folder, origin, request.block_size)
 
   var job = Job.new(origin, local)
+  gather_blocks(edit job, wanted) catch failure {
+    if failure is sparse.Damaged(_) | sparse.Unsaved(_) {
+      cache.discard(request.cache_folder, job.origin, job.local) catch cause {
+        Log.line("fillref: a bad copy may have been left in the cache: {cause}")
+      }
+    }
+
+    fail failure
+  }
+
+  Gathered { job, wanted }
+}
+
+fn gather_blocks(edit job: Job, wanted: [Region]) {
+  file_size = job.local.grid.file_size
   job.fill(answer.needed_spans(wanted, file_size))
   answer.check(wanted, file_size, span => job.fill_and_read(span))
-  Gathered { job, wanted }
 }

@@ -95,6 +95,7 @@ fn main() -> u8 {
       source.Changed(_) => stop(:try_later, "the source is still being written, so try again later")
       sparse.Removed(_) => stop(:try_later, "the local copy keeps being removed")
       sparse.Damaged(_) => stop(:file_error, "the local copy is damaged")
+      sparse.Unsaved(e) => stop(:file_error, "the local copy couldn't be saved: {e.cause}")
       io.Error(e) => stop(:file_error, "{e}")
     }
   }

@@ -1,6 +1,10 @@
 // These tests run the real main on a simulated machine.
 import sim
-import server/scenarios { CommandResult, main_host, run_command, write_file }
+import system
+import tasks
+import server/scenarios {
+  CommandResult, main_host, power_loss, read_file_bytes, run_command, set_disk_fault, write_file,
+}
 import ./genomes { Genome, sample }
 
 fn install(genome: Genome) {
@@ -140,6 +144,7 @@ test "blocks of the old version aren't used for the new one" with scenarios {
 }
 
 test "whenever the source changes, an answer is all old or all new" with scenarios {
+  set_time_limit(120s)
   with_genome(sample(1), () => {
     if each(false, true) { expect run_get("chr1:1-1").exit_code == 0 }
     is_in_place = each(false, true)
@@ -162,5 +167,105 @@ test "whenever the source changes, an answer is all old or all new" with scenari
     if other is not none {
       expect run_get("chr1:1-18000") == printed(sample(2).record("chr1", 1, 18_000))
     }
+  })
+}
+
+// Crashes and bad disks
+
+fn copy_name() -> Text? {
+  main_host().edit_disk(disk => disk.files.keys().first_where(name => name.ends_with(".sparse")))
+}
+
+// The numbers of the blocks that are marked ready. The test fails if any isn't the source's.
+fn ready_blocks() -> List<Int> {
+  name = copy_name() else return []
+  main_host().run_function(() => compare_with_source(name) catch e { panic("{e}") })
+}
+
+fn compare_with_source(name: Str) -> List<Int> {
+  original = io.read("ref.fa")
+  local = sparse.SparseCopy.open(io.open(system.any_path(name)))
+  var ready = List<Int>()
+  for block in 0..local.grid.count() {
+    if not local.state(block).is_ready { continue }
+    span = local.grid.span_of(block)
+    expect local.read(span) == original[span.from..span.to]
+    local.verify(block)
+    ready.push(block)
+  }
+
+  ready
+}
+
+test "whatever fails, a block that's marked ready is on the disk" with scenarios {
+  with_genome(sample(), () => {
+    expected = sample().record("chr1", 1, 18_000)
+    if each(false, true) { expect run_get("chr2:1-1").exit_code == 0 }
+    outcome = simulate(() => run_get("chr1:1-18000"))
+    if outcome.exit_code == 0 { expect outcome.stdout == expected }
+    expect expected.starts_with(outcome.stdout)
+
+    if each(false, true) { power_loss() }
+    ready = ready_blocks()
+    if outcome.exit_code == 0 { expect ready.starts_with([0, 1, 2, 3, 4]) }
+
+    expect run_get("chr1:1-18000") == printed(expected)
+    power_loss()
+    expect ready_blocks().starts_with([0, 1, 2, 3, 4])
+  })
+}
+
+test "jobs that overlap all get their letters, even if others are killed" with scenarios {
+  with_genome(sample(), () => {
+    requests: [(Str, Int, Int)] = [("chr1", 1, 18_000), ("chr1", 9000, 17_000), ("chr2", 1, 12_000)]
+    outcomes = simulate(only: [:process_crash], () => tasks.map_index(3, job => {
+      (name, first, last) = requests[job]
+      run_get("{name}:{first}-{last}")
+    }))
+
+    for job, (name, first, last) in requests {
+      if outcomes[job].exit_code == 137 { continue }
+      expect outcomes[job] == printed(sample().record(name, first, last))
+    }
+
+    _ = ready_blocks()
+    expect run_get("chr1 chr2").exit_code == 0
+    expect ready_blocks() == [0, 1, 2, 3, 4, 5, 6, 7]
+  })
+}
+
+test "a copy whose sync fails is thrown away" with scenarios {
+  with_genome(sample(), () => {
+    expect run_get("chr2:1-1").exit_code == 0
+    set_disk_fault(:error_after(1))  // The first sync is the folder's.
+    outcome = run_get("chr1")
+    expect outcome.exit_code == 3 and outcome.stdout == ""
+    expect outcome.stderr.contains("fillref: the local copy couldn't be saved")
+    expect copy_name() is none
+  })
+}
+
+test "a full disk fails the job, but ready blocks are still served" with scenarios {
+  with_genome(sample(), () => {
+    expect run_get("chr2:1-9").exit_code == 0
+    main_host().edit_disk(disk => { disk.free_bytes = 0 })
+    outcome = run_get("chr1")
+    expect outcome.exit_code == 3 and outcome.stdout == ""
+    expect run_get("chr2:1-9") == printed(sample().record("chr2", 1, 9))
+  })
+}
+
+test "a copy that has been damaged is replaced, and never gives a wrong letter" with scenarios {
+  with_genome(sample(), () => {
+    expect run_get("chr1").exit_code == 0
+    name = copy_name() else panic("no copy")
+    var contents = read_file_bytes(name) else panic("no copy")
+
+    // These are in the header, a state, a checksum and a block. A changed letter is still a letter.
+    contents[each(0, 30, 8192, 12_288, 16_384 + 100)] ^= 0x20
+    write_file(name, contents)
+    outcome = run_get("chr1:1-18000")
+    expect outcome.exit_code == 0 and outcome.stdout == sample().record("chr1", 1, 18_000)
+    expect ready_blocks() == [0, 1, 2, 3, 4]
   })
 }

@@ -38,6 +38,10 @@ pub data Damaged {}
 // The file is no longer in the cache, so nothing more can be saved in it.
 pub data Removed {}
 
+// A sync failed. What it lost may still read back, and on some disks writing it again doesn't help,
+// so the file can't be trusted with any more blocks.
+pub data Unsaved { cause: io.Error }
+
 pub type SparseCopy { file: io.File, pub readonly stamp: Stamp, pub readonly grid: Grid }
 
 fn SparseCopy.of(take file: io.File, header: Header) -> SparseCopy {
@@ -74,6 +78,10 @@ pub fn SparseCopy.open(take file: io.File) -> SparseCopy {
   local = SparseCopy.of(file, header)
   if local.file.size() != local.total_size() { fail Damaged {} }
   local
+}
+
+pub fn SparseCopy.is_at(self, path: Path) -> Bool {
+  io.stat(path) is some(found) and found.is_same_file(@file.stat())
 }
 
 fn SparseCopy.read_at(self, at: Int, size: Int) -> List<u8> {
@@ -127,7 +135,10 @@ pub fn SparseCopy.write_block(self, block: Size, contents: [u8]) {
 }
 
 pub fn SparseCopy.sync(self) {
-  @file.sync() catch io.Error { reason: :missing, .. } { fail Removed {} }
+  @file.sync() catch cause {
+    if cause.reason == :missing { fail Removed {} }
+    fail Unsaved { cause }
+  }
 }
 
 // Fails unless a ready block still holds what was copied into it.
