@@ -35,6 +35,13 @@ fn find_or_make(folder: Path, path: Path, origin: Source, block_size: BlockSize)
   find(path, origin.stamp) else fail sparse.Damaged {}
 }
 
+// Returns the copy of this version of the source, if there is one, and changes nothing.
+pub fn open_to_read(folder: Path, origin: Source) -> SparseCopy? {
+  file = io.open(copy_path(folder, origin)) catch io.Error { reason: :missing, .. } { return none }
+  local = SparseCopy.open(file)
+  if local.stamp == origin.stamp { local } else { none }
+}
+
 // Removes a copy that can't be trusted, unless another job has already replaced it.
 pub fn discard(folder: Path, origin: Source, local: SparseCopy) {
   path = copy_path(folder, origin)

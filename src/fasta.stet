@@ -26,6 +26,13 @@ pub fn Sequence.span_of(self, from: Size, to: Size) -> Span {
 // Returns the offset just after the last letter.
 pub fn Sequence.end(self) -> Size { @span_of(0, @length).to }
 
+// Returns how many of the letters come before this offset of the file.
+pub fn Sequence.letters_before(self, at: Size) -> Size {
+  if at <= @offset { return 0 }
+  (lines, column) = ((at - @offset) / @line_bytes, (at - @offset) % @line_bytes)
+  min(lines * @line_letters + min(column, @line_letters), @length)
+}
+
 // A sequence's name is the first word of its header.
 pub fn name_in_header(line: [u8]) -> [u8]? { (try line.strip_prefix(">")).words().first() }
 

@@ -33,3 +33,9 @@ test "bytes that aren't laid out as the sequence says are refused" {
 }
 
 test "the zeros of a hole aren't letters" { expect wrapped().letters(3, [0, 0]) is none }
+
+test "the letters before an offset are counted" {
+  at = each(0..=30)
+  expect wrapped().letters_before(at)
+    == file.bytes.first_items(max(at, 3))[3..].count(byte => byte != '\n')
+}

@@ -16,11 +16,13 @@ data Claim { block: Size, was_abandoned: Bool }
 
 type Turn = ready | busy | claimed(Claim)
 
-// `checked` has the blocks that this job has found to be ready and intact.
+// `checked` has the blocks that this job has found to be ready and intact, and `copied` has those
+// of them that it fetched itself.
 pub type Job {
   pub readonly origin: Source,
   pub readonly local: SparseCopy,
   checked: Set<Size> = Set(),
+  copied: Set<Size> = Set(),
 }
 
 pub fn Job.new(take origin: Source, take local: SparseCopy) -> Job {
@@ -59,9 +61,14 @@ pub fn Job.fill_and_read(edit self, span: Span) -> List<u8> {
   @read(span)
 }
 
+// The size of the blocks that this job needed and didn't have to copy.
+pub fn Job.reused_bytes(self) -> Size {
+  @checked.difference(@copied).keys().sum(block => @local.grid.span_of(block).size())
+}
+
 // Returns once all of the blocks are ready. It never waits while it holds a lock, so jobs can't
 // deadlock.
-fn Job.gather(self, needed: [Size]) {
+fn Job.gather(edit self, needed: [Size]) {
   var pending = copy needed, pause = 1ms
   while not pending.is_empty() {
     skipped = @copy_free_blocks(pending)
@@ -77,7 +84,7 @@ fn Job.gather(self, needed: [Size]) {
 }
 
 // Copies each block that's neither ready nor locked, and returns the locked ones.
-fn Job.copy_free_blocks(self, pending: [Size]) -> List<Size> {
+fn Job.copy_free_blocks(edit self, pending: [Size]) -> List<Size> {
   var skipped = List<Size>(), batch = List<Claim>()
   for position, block in pending {
     match try_claim(@local, block) {
@@ -89,6 +96,7 @@ fn Job.copy_free_blocks(self, pending: [Size]) -> List<Size> {
     is_full = batch.size * @local.grid.block_size >= batch_bytes
     if is_full or (position == pending.size - 1 and not batch.is_empty()) {
       copy_batch(@origin, @local, batch)
+      for claimed in batch { @copied.add(claimed.block) }
       batch.clear()
     }
   }

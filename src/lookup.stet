@@ -76,4 +76,9 @@ fn gather_blocks(edit job: Job, wanted: [Region]) {
   file_size = job.local.grid.file_size
   job.fill(answer.needed_spans(wanted, file_size))
   answer.check(wanted, file_size, span => job.fill_and_read(span))
+
+  // The letters matter more than the report does.
+  job.local.count_job(job.reused_bytes()) catch io.Error(cause) {
+    Log.line("fillref: this job won't be in the report: {cause}")
+  }
 }

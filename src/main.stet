@@ -7,12 +7,14 @@ import ./blocks { BlockSize }
 import ./index
 import ./lookup
 import ./regions
+import ./report
 import ./source
 import ./sparse
 
 // Reads stretches of a huge FASTA file through a sparse local copy, which jobs fill together.
 type Command =
   | get(source: cli.File, region: List<Text>, Get)  // print regions, such as chr1:100-200, as FASTA
+  | report(source: cli.File, Report)  // show coverage, the copying avoided and recovered blocks
 
 data Get {
   cache: cli.File,  // the local folder that the jobs share
@@ -22,7 +24,13 @@ data Get {
   block_size: BlockOption = BlockOption { bytes: 256 << 10 },  // for a new copy
 }
 
+data Report {
+  cache: cli.File,   // the local folder that the jobs share
+  index: cli.File?,  // the source's index, if it isn't SOURCE.fai
+}
+
 Command is cli.Cli
+Report is cli.Cli { cache as "-c --cache DIR" }
 
 Get is cli.Cli {
   cache as "-c --cache DIR"
@@ -80,6 +88,8 @@ fn get(source_path: Path, operands: [Text], options: Get) {
 fn run() {
   match cli.read<Command>("fillref") {
     :get(file, titles, options) => get(file.path(), titles, options)
+    :report(file, options) =>
+      report.print_report(file.path(), options.index?.path(), options.cache.path())
   }
 }
 

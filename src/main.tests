@@ -3,7 +3,8 @@ import sim
 import system
 import tasks
 import server/scenarios {
-  CommandResult, main_host, power_loss, read_file_bytes, run_command, set_disk_fault, write_file,
+  CommandResult, HostProcess, becomes_true, start_command, main_host, power_loss, read_file_bytes,
+  run_command, set_disk_fault, write_file,
 }
 import ./genomes { Genome, sample }
 
@@ -267,5 +268,82 @@ test "a copy that has been damaged is replaced, and never gives a wrong letter" 
     outcome = run_get("chr1:1-18000")
     expect outcome.exit_code == 0 and outcome.stdout == sample().record("chr1", 1, 18_000)
     expect ready_blocks() == [0, 1, 2, 3, 4]
+  })
+}
+
+// The report
+
+fn run_report() -> CommandResult { run_command("report ref.fa --cache cache") }
+
+// Returns what the report says after this label.
+fn reported(label: Str) -> Text {
+  line =
+    run_report().stdout.lines().first_where(line => line.starts_with(label)) else panic("{label}")
+  line[label.size..].trim()
+}
+
+test "the report shows coverage and the copying avoided" with scenarios {
+  with_genome(sample(), () => {
+    expect run_get("chr1:9000-9001").exit_code == 0  // Block 2, and 0 and 4 for the ends of chr1.
+    expect run_get("chr1:8000-9000").exit_code == 0  // Those again, and block 1.
+    expect run_report() == printed("""
+      source                    30,528 bytes (29.8 KiB), in 8 blocks of 4K
+      coverage                  53.6%, 16,384 bytes (16.0 KiB), in 4 blocks
+      jobs answered             2
+      copying avoided           12,288 bytes (12.0 KiB) that other jobs had copied
+      being copied              0 blocks
+      left by dead jobs         0 blocks
+      recovered from dead jobs  0 blocks
+
+      sequence  letters  in the copy  coverage
+      chr1       18,000       13,971     77.6%
+      chr2       12,000        2,117     17.6%
+
+      """)
+  })
+}
+
+test "there's nothing to report before the first job, or once the source has changed"
+    with scenarios {
+  with_genome(sample(1), () => {
+    if each(false, true) {
+      expect run_get("chr1").exit_code == 0
+      rewrite_source(sample(2))
+    }
+
+    expect run_report() == printed("The cache has no copy of the source as it is now.\n")
+  })
+}
+
+// Starts a job that has claimed chr2's four blocks, and is suspended before it has marked them.
+fn start_stuck_job() -> HostProcess {
+  set_disk_fault(:slow(1s))
+  job = start_command(get_command("chr2"))
+  expect becomes_true(1m, () => run_report().stdout.contains("being copied              4 blocks"))
+  job.signal(:stop)
+  set_disk_fault(:ok)
+  job
+}
+
+test "the report follows a dead job's blocks until they're recovered" with scenarios {
+  with_genome(sample(), () => {
+    stuck = start_stuck_job()
+    expect reported("being copied") == "4 blocks" and reported("left by dead jobs") == "0 blocks"
+
+    stuck.signal(:kill)
+    expect reported("being copied") == "0 blocks" and reported("left by dead jobs") == "4 blocks"
+
+    expect run_get("chr1:1-18000") == printed(sample().record("chr1", 1, 18_000))
+    expect reported("left by dead jobs") == "3 blocks"
+    expect reported("recovered from dead jobs") == "1 block"
+  })
+}
+
+test "jobs that run at once copy each block once between them" with scenarios {
+  with_genome(sample(), () => {
+    outcomes = simulate(only: [], () => tasks.map_index(3, _ => run_get("chr1:1-18000")))
+    expect outcomes.all(outcome => outcome == printed(sample().record("chr1", 1, 18_000)))
+    expect reported("jobs answered") == "3"
+    expect reported("copying avoided").starts_with("40,960 bytes")  // Five blocks, twice.
   })
 }

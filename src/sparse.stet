@@ -11,11 +11,14 @@
 import bytes { Bytes }
 import crc
 import io
+import system
+import tasks
 import ./blocks { BlockSize, Grid, page_bytes }
 import ./fasta { Span }
 import ./source { Stamp }
 
 const magic = "fillref sparse copy\n"
+const tally_at = page_bytes
 const states_at = 2 * page_bytes
 const checksum_bytes = 4
 
@@ -96,6 +99,10 @@ pub fn SparseCopy.state(self, block: Size) -> State {
   state_from(@read_at(states_at + block, 1)[0])
 }
 
+pub fn SparseCopy.states(self) -> List<State> {
+  @read_at(states_at, @grid.count()).map(byte => state_from(byte))
+}
+
 fn state_from(byte: u8) -> State {
   State.all.first_where(state => state.byte == byte) else fail Damaged {}
 }
@@ -109,12 +116,23 @@ pub fn SparseCopy.set_state(self, block: Size, state: State) {
 // Locks
 
 // Returns false if another job has the block. The kernel lets go of a job's locks when it dies.
-pub fn SparseCopy.try_lock(self, block: Size) -> Bool { @try_lock_byte(states_at + block) }
+pub fn SparseCopy.try_lock(self, block: Size) -> Bool {
+  @try_lock_byte(states_at + block, :exclusive)
+}
 
 pub fn SparseCopy.unlock(self, block: Size) { @unlock_byte(states_at + block) }
 
-fn SparseCopy.try_lock_byte(self, at: Int) -> Bool {
-  match Disk.lock(@file.handle, at, 1, :exclusive) {
+// Whether the job that claimed this block is gone. It takes no lock, so no job skips the block.
+pub fn SparseCopy.is_abandoned(self, block: Size) -> Bool {
+  match Disk.is_locked(@file.handle, states_at + block, 1) {
+    :locked => false
+    :unlocked => @state(block) == :claimed
+    :failed(reason) => fail @file.error(reason)
+  }
+}
+
+fn SparseCopy.try_lock_byte(self, at: Int, mode: system.Lock) -> Bool {
+  match Disk.lock(@file.handle, at, 1, mode) {
     :done => true
     :failed(:busy) => false
     :failed(reason) => fail @file.error(reason)
@@ -152,4 +170,50 @@ pub fn SparseCopy.read(self, span: Span) -> List<u8> {
   require span.to <= @grid.file_size
 
   @read_at(@blocks_at() + span.from, span.size())
+}
+
+// The tally
+
+// What the report can't work out from the states. It isn't synced, so a power cut may lose the
+// last jobs. `reused_bytes` adds up the blocks that each job needed and another had copied.
+pub data Tally { jobs: Size, reused_bytes: Size }
+
+pub fn SparseCopy.tally(self) -> Tally {
+  @lock_tally(:shared)
+  tally = @read_tally()
+  @unlock_byte(tally_at)
+  tally
+}
+
+pub fn SparseCopy.count_job(self, reused_bytes: Size) {
+  @lock_tally(:exclusive)
+  @add_to_tally(reused_bytes) catch failure {
+    @unlock_byte(tally_at)  // The job goes on to print, which may take a long time.
+    fail failure
+  }
+
+  @unlock_byte(tally_at)
+}
+
+fn SparseCopy.add_to_tally(self, reused_bytes: Size) {
+  before = @read_tally()
+  var counts = List<u8>()
+  counts.put_le64(u64(before.jobs + 1))
+  counts.put_le64(u64(before.reused_bytes + reused_bytes))
+  @file.write_at(tally_at, counts)
+}
+
+fn SparseCopy.read_tally(self) -> Tally {
+  counts = @read_at(tally_at, 16)
+  jobs = Size.of(counts.load_le64(0)) else fail Damaged {}
+  reused_bytes = Size.of(counts.load_le64(8)) else fail Damaged {}
+  Tally { jobs, reused_bytes }
+}
+
+// The lock is held for microseconds, so this only gives up on a job that has been suspended.
+fn SparseCopy.lock_tally(self, mode: system.Lock) {
+  deadline = Clock.monotonic() + 10s
+  while not @try_lock_byte(tally_at, mode) {
+    if Clock.monotonic() >= deadline or tasks.sleep(1ms) != :woke { fail @file.error(:busy) }
+  }
 }
