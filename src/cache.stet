@@ -6,6 +6,9 @@ import ./blocks { BlockSize }
 import ./source { Source, Stamp }
 import ./sparse { SparseCopy }
 
+// Another job has held the folder for longer than this one would wait.
+pub data Busy {}
+
 // Every path that leads to the same source gets the same copy, however it's spelled.
 fn copy_path(folder: Path, origin: Source) -> Path {
   file_name = origin.real_path.cut_last('/').1 else origin.real_path
@@ -15,18 +18,29 @@ fn copy_path(folder: Path, origin: Source) -> Path {
 
 // Returns the copy of this version of the source, and makes an empty one if there's none.
 // `block_size` is only for a new one.
-pub fn open(folder: Path, origin: Source, block_size: BlockSize) -> SparseCopy {
+pub fn open(
+  folder: Path,
+  origin: Source,
+  block_size: BlockSize,
+  patience: Duration = forever,
+) -> SparseCopy {
   path = copy_path(folder, origin)
-  local = find(path, origin.stamp) else find_or_make(folder, path, origin, block_size)
+  local = find(path, origin.stamp) else find_or_make(folder, path, origin, block_size, patience)
 
   // The job that made the copy may have died before its name was on the disk.
   io.sync_parent(path)
   local
 }
 
-fn find_or_make(folder: Path, path: Path, origin: Source, block_size: BlockSize) -> SparseCopy {
+fn find_or_make(
+  folder: Path,
+  path: Path,
+  origin: Source,
+  block_size: BlockSize,
+  patience: Duration,
+) -> SparseCopy {
   io.make_folders(folder)
-  _turn = io.lock("{folder}/")
+  _turn = lock(folder, patience)
   if find(path, origin.stamp) is some(local) { return local }
 
   // This also stops a job that has been held up from throwing away a newer version's copy.
@@ -43,10 +57,14 @@ pub fn open_to_read(folder: Path, origin: Source) -> SparseCopy? {
 }
 
 // Removes a copy that can't be trusted, unless another job has already replaced it.
-pub fn discard(folder: Path, origin: Source, local: SparseCopy) {
+pub fn discard(folder: Path, origin: Source, local: SparseCopy, patience: Duration = forever) {
   path = copy_path(folder, origin)
-  _turn = io.lock("{folder}/")
+  _turn = lock(folder, patience)
   if local.is_at(path) { io.remove(path) }
+}
+
+fn lock(folder: Path, patience: Duration) -> io.Lock {
+  io.lock("{folder}/", patience) catch io.Error { reason: :busy, .. } { fail Busy {} }
 }
 
 fn find(path: Path, stamp: Stamp) -> SparseCopy? {

@@ -11,6 +11,12 @@ const batch_bytes = 4 << 20
 
 const longest_pause = 20ms
 
+// A job that has waited this long says so.
+const quiet_wait = 10s
+
+// Other jobs have held all of the remaining blocks for longer than this one would wait.
+pub data GaveUp {}
+
 // This job holds the block's lock. If the block `was_abandoned`, a job died while copying it.
 data Claim { block: Size, was_abandoned: Bool }
 
@@ -21,14 +27,15 @@ type Turn = ready | busy | claimed(Claim)
 pub type Job {
   pub readonly origin: Source,
   pub readonly local: SparseCopy,
+  patience: Duration,
   checked: Set<Size> = Set(),
   copied: Set<Size> = Set(),
 }
 
-pub fn Job.new(take origin: Source, take local: SparseCopy) -> Job {
+pub fn Job.new(take origin: Source, take local: SparseCopy, patience: Duration = forever) -> Job {
   require origin.stamp == local.stamp
 
-  Job { origin, local }
+  Job { origin, local, patience }
 }
 
 // Makes sure that the copy has all of these bytes.
@@ -69,17 +76,26 @@ pub fn Job.reused_bytes(self) -> Size {
 // Returns once all of the blocks are ready. It never waits while it holds a lock, so jobs can't
 // deadlock.
 fn Job.gather(edit self, needed: [Size]) {
-  var pending = copy needed, pause = 1ms
-  while not pending.is_empty() {
-    skipped = @copy_free_blocks(pending)
-    if skipped.size == pending.size {
-      _ = tasks.sleep(pause)
-      pause = min(pause * 2, longest_pause)
-    } else {
-      pause = 1ms
-    }
+  var pending = @copy_free_blocks(needed)
+  while not pending.is_empty() { pending = @wait_for_any(pending) }
+}
 
-    pending = skipped
+// Tries the blocks again until one is ready, by its holder's work or by this job's if the holder
+// has died. Returns those that are still locked.
+fn Job.wait_for_any(edit self, pending: [Size]) -> List<Size> {
+  started = Clock.monotonic()
+  var pause = 1ms, has_spoken = false
+  loop {
+    skipped = @copy_free_blocks(pending)
+    if skipped.size < pending.size { return skipped }
+
+    waited = Clock.monotonic() - started
+    if waited >= @patience or tasks.sleep(pause) != :woke { fail GaveUp {} }
+    pause = min(pause * 2, longest_pause)
+    if waited >= quiet_wait and not has_spoken {
+      Log.line("fillref: waiting for blocks that another job is copying")
+      has_spoken = true
+    }
   }
 }
 

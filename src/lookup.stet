@@ -21,6 +21,7 @@ pub data Request {
   titles: List<Text>,
   width: Size,
   block_size: BlockSize,
+  patience: Duration,
 }
 
 // A job that has all of the blocks for these regions.
@@ -56,12 +57,12 @@ fn gather(request: Request) -> Gathered {
   // If the source has changed by now, the index may be the next version's.
   origin.confirm()
   wanted = request.titles.map(title => regions.resolve(known, title))
-  local = cache.open(request.cache_folder, origin, request.block_size)
+  local = cache.open(request.cache_folder, origin, request.block_size, request.patience)
 
-  var job = Job.new(origin, local)
+  var job = Job.new(origin, local, request.patience)
   gather_blocks(edit job, wanted) catch failure {
     if failure is sparse.Damaged(_) | sparse.Unsaved(_) {
-      cache.discard(request.cache_folder, job.origin, job.local) catch cause {
+      cache.discard(request.cache_folder, job.origin, job.local, request.patience) catch cause {
         Log.line("fillref: a bad copy may have been left in the cache: {cause}")
       }
     }

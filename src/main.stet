@@ -4,6 +4,8 @@ import io
 import settings
 import ./answer
 import ./blocks { BlockSize }
+import ./cache
+import ./fill
 import ./index
 import ./lookup
 import ./regions
@@ -22,6 +24,7 @@ data Get {
   regions: cli.FileOrDash?,  // more regions, one on each line
   width: Size = 60,  // letters in a line of output, or 0 for one line
   block_size: BlockOption = BlockOption { bytes: 256 << 10 },  // for a new copy
+  wait: Duration?,  // give up after waiting this long for another job, such as 90s
 }
 
 data Report {
@@ -82,6 +85,7 @@ fn get(source_path: Path, operands: [Text], options: Get) {
     titles,
     width: options.width,
     block_size: options.block_size.bytes,
+    patience: options.wait else forever,
   })
 }
 
@@ -103,6 +107,8 @@ fn main() -> u8 {
       regions.Invalid(e) => stop(:bad_request, "region {e.title}: {e.flaw.message}")
       answer.StaleIndex(e) => stop(:bad_request, "the index doesn't match the source at {e.name}")
       source.Changed(_) => stop(:try_later, "the source is still being written, so try again later")
+      cache.Busy(_) => stop(:try_later, "gave up waiting for a job that is making a copy")
+      fill.GaveUp(_) => stop(:try_later, "gave up waiting for blocks that another job is copying")
       sparse.Removed(_) => stop(:try_later, "the local copy keeps being removed")
       sparse.Damaged(_) => stop(:file_error, "the local copy is damaged")
       sparse.Unsaved(e) => stop(:file_error, "the local copy couldn't be saved: {e.cause}")

@@ -4,7 +4,7 @@ import system
 import tasks
 import server/scenarios {
   CommandResult, HostProcess, becomes_true, start_command, main_host, power_loss, read_file_bytes,
-  run_command, set_disk_fault, write_file,
+  run_command, set_disk_fault, wait, write_file,
 }
 import ./genomes { Genome, sample }
 
@@ -345,5 +345,46 @@ test "jobs that run at once copy each block once between them" with scenarios {
     expect outcomes.all(outcome => outcome == printed(sample().record("chr1", 1, 18_000)))
     expect reported("jobs answered") == "3"
     expect reported("copying avoided").starts_with("40,960 bytes")  // Five blocks, twice.
+  })
+}
+
+// Waiting
+
+test "a suspended job holds up only those that need its blocks" with scenarios {
+  with_genome(Genome { sequences: [("chr0", "ACGT")] + sample().sequences }, () => {
+    stuck = start_stuck_job()
+    expect run_get("chr0 --wait 0s") == printed(">chr0\nACGT\n")
+    expect run_get("chr1 --wait 5s")
+      == refused(4, "gave up waiting for blocks that another job is copying")
+    expect ready_blocks() == [0, 1, 2, 3]  // It copied the others first.
+
+    patient = start_command(get_command("chr1:1-18000"))
+    wait(15s)
+    expect patient.stderr() == "fillref: waiting for blocks that another job is copying\n"
+
+    stuck.signal(if each(true, false) { :kill } else { :cont })
+    expect patient.wait_for_exit(1m) == 0 and patient.stdout() == sample().record("chr1", 1, 18_000)
+  })
+}
+
+test "a job gives up on a locked folder, and on a source that's never finished" with scenarios {
+  with_genome(sample(), () => {
+    main_host().run_function(() => {
+      {
+        io.make_folders("cache")
+        lock = io.lock("cache/")
+        expect run_get("chr1 --wait 1s")
+          == refused(4, "gave up waiting for a job that is making a copy")
+        _ = take lock
+
+        writer = io.open_to_write("ref.fa")
+        outcome = run_get("chr1")
+        expect outcome.exit_code == 4 and outcome.stdout == ""
+        expect outcome.stderr.ends_with("the source is still being written, so try again later\n")
+        writer.close()
+      } catch e {
+        panic("{e}")
+      }
+    })
   })
 }
