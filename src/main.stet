@@ -7,6 +7,7 @@ import ./blocks { BlockSize }
 import ./cache
 import ./fill
 import ./index
+import ./indexer
 import ./lookup
 import ./regions
 import ./report
@@ -17,6 +18,7 @@ import ./sparse
 type Command =
   | get(source: cli.File, region: List<Text>, Get)  // print regions, such as chr1:100-200, as FASTA
   | report(source: cli.File, Report)  // show coverage, the copying avoided and recovered blocks
+  | index(source: cli.File)  // read the whole source, and print its .fai index
 
 data Get {
   cache: cli.File,  // the local folder that the jobs share
@@ -92,6 +94,7 @@ fn get(source_path: Path, operands: [Text], options: Get) {
 fn run() {
   match cli.read<Command>("fillref") {
     :get(file, titles, options) => get(file.path(), titles, options)
+    :index(file) => indexer.print_index(file.path())
     :report(file, options) =>
       report.print_report(file.path(), options.index?.path(), options.cache.path())
   }
@@ -104,6 +107,8 @@ fn main() -> u8 {
     return match failure {
       cli.Error(e) => cli.report(e)
       index.Invalid(e) => stop(:bad_request, "line {e.line_number} of the index: {e.flaw.message}")
+      indexer.Invalid(e) =>
+        stop(:bad_request, "line {e.line_number} of the source: {e.flaw.message}")
       regions.Invalid(e) => stop(:bad_request, "region {e.title}: {e.flaw.message}")
       answer.StaleIndex(e) => stop(:bad_request, "the index doesn't match the source at {e.name}")
       source.Changed(_) => stop(:try_later, "the source is still being written, so try again later")

@@ -77,6 +77,15 @@ test "any region of any layout matches the letters that the file was made from" 
   with_genome(genome, () => { expect run_get(arguments) == printed(expected) })
 }
 
+test "the index command prints an index, or says which line it can't describe" with scenarios {
+  with_genome(sample(), () => {
+    expect run_command("index ref.fa") == printed(sample().files().1)
+    write_file("ref.fa", ">a\nA\n>a\nC\n")
+    expect run_command("index ref.fa")
+      == refused(1, "line 3 of the source: an earlier sequence has the same name")
+  })
+}
+
 test "a request that can't be answered prints nothing" with scenarios {
   with_genome(sample(), () => {
     expect run_get("chr1 chr3") == refused(1, "region chr3: the index has no sequence of this name")
