@@ -136,6 +136,9 @@ fn each_piece<E>(
 fn wrap(letters: [u8], width: Size, edit column: Size) -> List<u8> {
   require width == 0 or column < width
 
+  // Wrapping adds line breaks, and changes nothing else.
+  claim result.filter(byte => byte != '\n') == letters.filter(byte => byte != '\n')
+
   var lines = List<u8>(), done = 0
   while done < letters.size {
     end = if width == 0 { letters.size } else { min(done + width - column, letters.size) }

@@ -24,6 +24,8 @@ pub fn open(
   block_size: BlockSize,
   patience: Duration = forever,
 ) -> SparseCopy {
+  claim if succeeds { result.stamp == origin.stamp }
+
   path = copy_path(folder, origin)
   local = find(path, origin.stamp) else find_or_make(folder, path, origin, block_size, patience)
 

@@ -12,12 +12,21 @@ pub data Sequence { name: Text, length: Size, offset: Size, line_letters: Size, 
 
 // Returns where a letter is in the file. Positions count from 0.
 pub fn Sequence.offset_of(self, position: Size) -> Size {
+  // It's a letter's place and not a line break's, and there are just `position` letters before it.
+  claim (result - @offset) % @line_bytes < @line_letters
+  claim if position <= @length { @letters_before(result) == position }
+
   @offset + position / @line_letters * @line_bytes + position % @line_letters
 }
 
 // Returns the bytes that hold the letters from `from` up to, but not including, `to`.
 pub fn Sequence.span_of(self, from: Size, to: Size) -> Span {
   require from <= to <= @length
+  claim if from < to {
+    @places_before(result.from) == from and @places_before(result.to) == to
+  }
+
+  claim if from == to { result.from == result.to }
 
   if from == to { return Span { from: @offset, to: @offset } }
   Span { from: @offset_of(from), to: @offset_of(to - 1) + 1 }
@@ -41,17 +50,49 @@ pub fn is_letter(byte: u8) -> Bool { '!' <= byte <= '~' and byte != '>' }
 
 pub fn is_blank(byte: u8) -> Bool { byte is '\n' | '\r' | ' ' | '\t' }
 
+// How many places for letters there are before this offset of the file.
+spec fn Sequence.places_before(self, at: Int) -> Int {
+  (at - @offset) / @line_bytes * @line_letters + min((at - @offset) % @line_bytes, @line_letters)
+}
+
+// Whether the index allows this byte at this offset of the file.
+spec fn Sequence.fits(self, at: Int, byte: u8) -> Bool {
+  if (at - @offset) % @line_bytes < @line_letters { is_letter(byte) } else { is_blank(byte) }
+}
+
 // Returns the letters in `bytes`, which are the part of this sequence that begins at offset `at` of
 // the file. Returns none unless letters and line breaks are just where the sequence says.
 pub fn Sequence.letters(self, at: Size, bytes: [u8]) -> List<u8>? {
   require at >= @offset
 
+  // No letter is lost, added or moved, and no line break gets through.
+  claim if result is some(found) { found == bytes.filter(byte => not is_blank(byte)) }
+
+  // With the claim on `span_of`, this makes them the very letters that were asked for.
+  claim if result is some(found) {
+    found.size == @places_before(at + bytes.size) - @places_before(at)
+  }
+
+  // Bytes are refused only if the index is wrong about them.
+  claim (result is not none) == every i in 0..bytes.size { @fits(at + i, bytes[i]) }
+
   var letters = List<u8>(), done = 0, column = (at - @offset) % @line_bytes
   letters.reserve(bytes.size)
   while done < bytes.size {
+    invariant 0 <= done <= bytes.size and column == (at + done - @offset) % @line_bytes
+    invariant every i in 0..done { @fits(at + i, bytes[i]) }
+    invariant letters.size == @places_before(at + done) - @places_before(at)
+    invariant letters == bytes[..done].filter(byte => not is_blank(byte))
+
     is_in_letters = column < @line_letters
     run_end = if is_in_letters { @line_letters } else { @line_bytes }
     run = bytes[done..min(done + run_end - column, bytes.size)]
+    prove every i in done..done + run.size {
+      (at + i - @offset) % @line_bytes == column + i - done
+    } by {
+      same_line(at + done - @offset, i - done, @line_bytes)
+    }
+
     if is_in_letters {
       if run.count(is_letter) != run.size { return none }
       letters.extend(run)
@@ -64,4 +105,9 @@ pub fn Sequence.letters(self, at: Size, bytes: [u8]) -> List<u8>? {
   }
 
   letters
+}
+
+proof fn same_line(start: Int, step: Int, line_bytes: Int) {
+  require start >= 0, step >= 0, line_bytes > 0, start % line_bytes + step < line_bytes
+  claim (start + step) % line_bytes == start % line_bytes + step
 }

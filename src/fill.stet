@@ -1,5 +1,6 @@
 // One job's part in filling the shared copy. It copies the missing blocks that it needs, skips
 // those that other jobs are copying, and comes back to them when there's nothing else to do.
+import io
 import tasks
 import ./fasta { Span }
 import ./source { Source }
@@ -101,6 +102,13 @@ fn Job.wait_for_any(edit self, pending: [Size]) -> List<Size> {
 
 // Copies each block that's neither ready nor locked, and returns the locked ones.
 fn Job.copy_free_blocks(edit self, pending: [Size]) -> List<Size> {
+  // Only blocks that this job needs and has claimed are fetched.
+  claim before copy_batch(_, _, fetched) {
+    every item in fetched {
+      pending.has(item.block) and try_claim(_, item.block) returned :claimed(_)
+    }
+  }
+
   var skipped = List<Size>(), batch = List<Claim>()
   for position, block in pending {
     match try_claim(@local, block) {
@@ -121,6 +129,20 @@ fn Job.copy_free_blocks(edit self, pending: [Size]) -> List<Size> {
 }
 
 fn try_claim(local: SparseCopy, block: Size) -> Turn {
+  // A block is only claimed if it was found not to be ready after its lock was taken.
+  claim before SparseCopy.set_state(_, marked, new_state) {
+    marked == block and new_state == :claimed
+  }
+
+  claim if succeeds and result is :claimed(claimed) {
+    claimed.block == block
+      and SparseCopy.try_lock(_, block) returned true
+      and after SparseCopy.try_lock(_, _) returned _ {
+        any SparseCopy.state(_, asked) returned found { asked == block and not found.is_ready }
+      }
+      and SparseCopy.unlock never called
+  }
+
   if local.state(block).is_ready { return :ready }
   if not local.try_lock(block) { return :busy }
 
@@ -136,6 +158,36 @@ fn try_claim(local: SparseCopy, block: Size) -> Turn {
 }
 
 fn copy_batch(origin: Source, local: SparseCopy, batch: [Claim]) {
+  // A block is only marked once it has been written, and all that was written has been synced.
+  claim before SparseCopy.set_state(_, marked, _) {
+    SparseCopy.write_block(_, marked, _) returned _
+      and after SparseCopy.write_block(_, _, _) returned _ { io.File.sync returned _ }
+  }
+
+  // And only if the source was still the same version after the last read from it.
+  claim before SparseCopy.set_state(_, _, _) {
+    after Source.read(_, _) returned _ { Source.confirm returned _ }
+  }
+
+  // Nothing is read from the source but the batch's blocks.
+  claim before Source.read(_, span) {
+    any item in batch {
+      item.block < local.grid.count() and span == local.grid.span_of(item.block)
+    }
+  }
+
+  // What's written to a block is what was just read from that block of the source.
+  claim before SparseCopy.write_block(_, written, contents) {
+    last Source.read(_, span) returned fetched
+      and span == local.grid.span_of(written)
+      and fetched == contents
+  }
+
+  // Its lock is kept until it's marked, so nobody else can find it unlocked and not ready.
+  claim before SparseCopy.unlock(_, unlocked) {
+    last SparseCopy.set_state(_, marked, state) returned _ and marked == unlocked and state.is_ready
+  }
+
   for claimed in batch {
     local.write_block(claimed.block, origin.read(local.grid.span_of(claimed.block)))
   }

@@ -28,6 +28,14 @@ pub data Request {
 data Gathered { job: Job, wanted: List<Region> }
 
 pub fn print_regions(request: Request) {
+  // Nothing is printed until every block is in one copy, and nothing is fetched from then on.
+  claim before answer.write(_, _, _, _) { last gather_blocks returned _ }
+  claim before Source.read(_, _) { answer.write never called }
+
+  // These are the only ways to fetch a block or to mark one, so their claims cover the command.
+  claim never uses Source.read except [fill.copy_batch]
+  claim never uses sparse.SparseCopy.set_state except [fill.try_claim, fill.copy_batch]
+
   Gathered { job, wanted } = gather_with_retries(request)
   io.with_stdout(add => answer.write(wanted, request.width, span => job.read(span), add))
 }
