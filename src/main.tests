@@ -90,6 +90,8 @@ test "a request that can't be answered prints nothing" with scenarios {
   with_genome(sample(), () => {
     expect run_get("chr1 chr3") == refused(1, "region chr3: the index has no sequence of this name")
     expect run_get("").exit_code == 2
+    expect run_command("get ref.fa -c cache chr1 --block-size {each("0", "5K", "2G")}").exit_code
+      == 2
     expect run_get("chr1 --index other") == refused(3, `"other": no such file or folder`)
 
     write_file("other", "chr1\t5\t14\t0\t0\n")

@@ -68,6 +68,11 @@ def test_each_block_is_copied_once():
     assert reported("together", "copying avoided") == 11 * size
 
 
+def test_a_whole_chromosome_is_wrapped_like_the_source():
+    printed = subprocess.check_output([PROGRAM, "get", "ref.fa", "--cache", "wrapped", "chr1"])
+    assert printed == HEADER + wrap(old)
+
+
 def test_a_killed_job_is_recovered():
     cache, job = suspend_while_copying("killed")
     held = reported(cache, "being copied")
@@ -120,6 +125,7 @@ with open("ref.fa.fai", "wb") as file:
 children = []
 try:
     test_each_block_is_copied_once()
+    test_a_whole_chromosome_is_wrapped_like_the_source()
     test_a_killed_job_is_recovered()
     test_a_terabyte_source_takes_little_room()
     test_a_change_is_never_mixed_in()
