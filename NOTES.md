@@ -3,14 +3,38 @@
 ## Open questions
 - **Which index?** SPEC.md doesn't say. It's taken to be the usual `.fai` file of an uncompressed
   FASTA file, as `samtools faidx` writes it.
+- **Should an index that's older than the source be refused?** It isn't, since downloads and copies
+  often leave a good one older. It's checked against the source's bytes instead. An old index could
+  still pass if a sequence began, ended and broke its lines at the same offsets, but had other
+  records or uneven lines hidden in between.
+- **What counts as a change to the source?** A new size, inode, mtime or ctime, since comparing
+  contents would mean reading all of it. So a `chmod` starts a new copy, and a change is missed if
+  the file system doesn't report it.
 - **What is "the copying avoided"?** It's taken to be the bytes of the blocks that a job needed and
   didn't have to copy, because another job had copied them.
 
 ## Rules that must always hold
 1. The letters that I get are exactly the source's, across line breaks and block edges.
 2. A block is marked ready only after its contents are safely on the disk.
-3. A block that's ready is never fetched again, and two jobs never fetch the same block at once.
+3. A block that's ready is never fetched again for that copy, and two jobs never fetch the same
+   block at once.
 4. If the source changes, no answer mixes old and new blocks.
-5. A job that dies never leaves the others stuck, and one that's slow only holds up the blocks that
-   it's fetching.
+5. A job that dies never leaves the others stuck, and one that's slow at fetching only holds up the
+   blocks that it has claimed.
 6. My job fetches only the blocks that it needs, and never changes the source.
+
+## Other rules
+- If any region is bad, nothing is printed. One that goes past its sequence's end is refused.
+- A region that is both a sequence's name and a part of another sequence is refused as ambiguous.
+- A job also needs the blocks at the start and the end of each sequence, to check the index.
+- A job that finds the source changed, or the copy damaged or removed, starts over. It tries three
+  times in all. One that already has its blocks finishes with the old version.
+- No copy is begun while the source is known to be open for writing. The job that begins one first
+  watches the source for 50 ms, or for 2.1 s if the system can't tell it that or has coarse times.
+- A copy that's damaged, or whose sync fails, is thrown away whole.
+- A job that fails in the middle of copying counts as dead, as one that's killed does.
+- A job claims up to 4 MiB of blocks at a time, or one larger block.
+- The report is about the copy of the source's current version, so a new copy starts from zero. It
+  lists only sequences that have letters in the copy.
+- A job is counted just before it prints. If it can't be, it warns and answers anyway. A power cut
+  may lose the last jobs' counts.
