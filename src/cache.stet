@@ -26,6 +26,11 @@ pub fn open(
 ) -> SparseCopy {
   claim if succeeds { result.stamp == origin.stamp }
 
+  // A copy is only replaced, or begun, for a version that has settled.
+  claim before renew(_, _, stamp, _) {
+    last Source.settle(settled) returned _ and settled.stamp == stamp
+  }
+
   path = copy_path(folder, origin)
   local = find(path, origin.stamp) else find_or_make(folder, path, origin, block_size, patience)
 

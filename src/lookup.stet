@@ -59,6 +59,12 @@ fn gather_with_retries(request: Request) -> Gathered {
 }
 
 fn gather(request: Request) -> Gathered {
+  // The index is read after the source is opened, and before that version is confirmed.
+  claim before index.load(_, _) { Source.open returned _ }
+  claim before cache.open(_, _, _, _) {
+    after index.load(_, _) returned _ { Source.confirm returned _ }
+  }
+
   origin = Source.open(request.source_path)
   known = index.load(request.source_path, request.index_path)
 

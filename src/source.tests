@@ -44,3 +44,23 @@ test "a source isn't settled while it's open for writing, even by way of a link"
   writer.close()
   source.settle()
 }
+
+test "settling takes 50 ms, or 2.1 s if the file's times are whole seconds" {
+  (past_second, expected) = each((7ms, 50ms), (0ms, 2.1s))
+  _ = tasks.sleep(Duration.from_ms(1000 - Clock.now().ms() % 1000) + past_second)
+  source = opened()
+  started = Clock.monotonic()
+  source.settle()
+  expect Clock.monotonic() - started == expected
+}
+
+test "a write that comes and goes while the source is settling is noticed" {
+  source = opened()
+  _ = tasks.all(
+    () => { expect source.settle() fails Changed {} },
+    () => {
+      _ = tasks.sleep(49ms)
+      io.open_to_write("ref").write_at(0, "T")
+    },
+  )
+}
