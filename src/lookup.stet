@@ -9,7 +9,7 @@ import ./fill { Job }
 import ./index
 import ./regions { Region }
 import ./source { Source }
-import ./sparse
+import ./sparse { SparseCopy }
 
 const max_attempts = 3
 const retry_pause = 1s
@@ -34,7 +34,21 @@ pub fn print_regions(request: Request) {
 
   // These are the only ways to fetch a block or to mark one, so their claims cover the command.
   claim never uses Source.read except [fill.copy_batch]
-  claim never uses sparse.SparseCopy.set_state except [fill.try_claim, fill.copy_batch]
+  claim never uses SparseCopy.set_state except [fill.try_claim, fill.copy_batch]
+  claim never uses SparseCopy.write_block except [fill.copy_batch]
+
+  // Once a copy has been opened, it's only written by methods that keep to their own parts of it.
+  claim never uses files except [
+    files.read,
+    cache.open,
+    cache.discard,
+    SparseCopy.try_lock,
+    SparseCopy.unlock,
+    SparseCopy.sync,
+    SparseCopy.set_state,
+    SparseCopy.write_block,
+    SparseCopy.count_job,
+  ]
 
   Gathered { job, wanted } = gather_with_retries(request)
   io.with_stdout(add => answer.write(wanted, request.width, span => job.read(span), add))

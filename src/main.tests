@@ -273,12 +273,33 @@ test "a copy that has been damaged is replaced, and never gives a wrong letter" 
     name = copy_name() else panic("no copy")
     var contents = read_file_bytes(name) else panic("no copy")
 
-    // These are in the header, a state, a checksum and a block. A changed letter is still a letter.
-    contents[each(0, 30, 8192, 12_288, 16_384 + 100)] ^= 0x20
+    // These are in the header, both counts, a state, a checksum and a block. A changed letter is
+    // still a letter.
+    contents[each(0, 30, 4096 + 7, 4096 + 15, 8192, 12_288, 16_384 + 100)] ^= 0x20
     write_file(name, contents)
     outcome = run_get("chr1:1-18000")
     expect outcome.exit_code == 0 and outcome.stdout == sample().record("chr1", 1, 18_000)
     expect ready_blocks() == [0, 1, 2, 3, 4]
+  })
+}
+
+test "a header that's damaged but still reads never gives a wrong letter" with scenarios {
+  with_genome(sample(), () => {
+    expect run_get("chr2").exit_code == 0
+    name = copy_name() else panic("no copy")
+    contents = read_file_bytes(name) else panic("no copy")
+
+    // A copy with another block size has the same length, and differs only in its header's number.
+    write_file(name, "")
+    expect run_command("get ref.fa -c cache --block-size {each("8K", "32K")} chr1").exit_code == 0
+    other = read_file_bytes(name) else panic("no copy")
+    expect other.size == contents.size
+    write_file(name, contents[..4096] + other[4096..])
+
+    expect run_get("chr1:1-18000") == CommandResult {
+      stdout: sample().record("chr1", 1, 18_000),
+      stderr: "fillref: the copy was damaged, so this job starts over\n",
+    }
   })
 }
 

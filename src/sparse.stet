@@ -46,6 +46,7 @@ pub data Removed {}
 pub data Unsaved { cause: io.Error }
 
 pub type SparseCopy { file: io.File, pub readonly stamp: Stamp, pub readonly grid: Grid }
+  claim @grid.file_size == @stamp.size
 
 fn SparseCopy.of(take file: io.File, header: Header) -> SparseCopy {
   grid = Grid { file_size: header.stamp.size, block_size: header.block_size }
@@ -59,6 +60,65 @@ fn SparseCopy.blocks_at(self) -> Int {
 }
 
 fn SparseCopy.total_size(self) -> Int { @blocks_at() + @grid.file_size }
+
+// Each thing that the file holds. Claims use these to say where a method reads and writes.
+pub spec type Part = header | tally | state(Int) | checksum(Int) | block(Int)
+
+spec fn SparseCopy.has(self, item: Part) -> Bool {
+  match item {
+    :header | :tally => true
+    :state(block) | :checksum(block) | :block(block) => 0 <= block < @grid.count()
+  }
+}
+
+spec fn SparseCopy.start_of(self, item: Part) -> Int {
+  match item {
+    :header => 0
+    :tally => tally_at
+    :state(block) => states_at + block
+    :checksum(block) => @checksums_at() + checksum_bytes * block
+    :block(block) => @blocks_at() + block * @grid.block_size
+  }
+}
+
+spec fn SparseCopy.size_of(self, item: Part) -> Int {
+  match item {
+    :header => page_bytes
+    :tally => 16
+    :state(_) => 1
+    :checksum(_) => 4
+    :block(block) => min(@grid.block_size, @grid.file_size - block * @grid.block_size)
+  }
+}
+
+spec fn SparseCopy.end_of(self, item: Part) -> Int { @start_of(item) + @size_of(item) }
+
+// For every size of source and of block, each part is inside the file and no two overlap.
+pub proof fn parts_are_apart(local: SparseCopy, one: Part, other: Part) {
+  require local.has(one), local.has(other), one != other
+  claim 0 <= local.start_of(one) < local.end_of(one) <= local.total_size()
+  claim local.end_of(one) <= local.start_of(other) or local.end_of(other) <= local.start_of(one)
+
+  // A block begins a page, so a torn write of it can't damage what comes before.
+  claim if one is :block(_) { local.start_of(one) % page_bytes == 0 }
+}
+
+// Whether these bytes of the file are just this part.
+spec fn SparseCopy.is_place_of(self, item: Part, at: Int, size: Int) -> Bool {
+  @has(item) and at == @start_of(item) and size == @size_of(item)
+}
+
+spec fn SparseCopy.has_written(self, item: Part, contents: [u8]) -> Bool {
+  any io.File.write_at(file, at, written) returned _ {
+    file.name == @file.name and @is_place_of(item, at, written.size) and written == contents
+  }
+}
+
+spec fn SparseCopy.has_read(self, item: Part, contents: [u8]) -> Bool {
+  any io.File.read_exact(file, at, size) returned some(found) {
+    file.name == @file.name and @is_place_of(item, at, size) and found == contents
+  }
+}
 
 // Makes an empty file into a copy that has no blocks yet. It's up to the caller to sync it.
 pub fn format(take file: io.File, stamp: Stamp, block_size: BlockSize) {
@@ -74,6 +134,10 @@ pub fn format(take file: io.File, stamp: Stamp, block_size: BlockSize) {
 }
 
 pub fn SparseCopy.open(take file: io.File) -> SparseCopy {
+  claim if succeeds {
+    last io.File.size returned size and size == result.total_size()
+  }
+
   page = file.read_exact(0, page_bytes) else fail Damaged {}
   if not page.starts_with(magic) { fail Damaged {} }
   var at: Int = magic.size
@@ -95,6 +159,7 @@ fn SparseCopy.read_at(self, at: Int, size: Int) -> List<u8> {
 
 pub fn SparseCopy.state(self, block: Size) -> State {
   require block < @grid.count()
+  claim if succeeds { @has_read(:state(block), [result.byte]) }
 
   state_from(@read_at(states_at + block, 1)[0])
 }
@@ -109,6 +174,8 @@ fn state_from(byte: u8) -> State {
 
 pub fn SparseCopy.set_state(self, block: Size, state: State) {
   require block < @grid.count()
+  claim before io.File.write_at(_, at, written) { @is_place_of(:state(block), at, written.size) }
+  claim if succeeds { @has_written(:state(block), [state.byte]) }
 
   @file.write_at(states_at + block, [state.byte])
 }
@@ -146,6 +213,16 @@ fn SparseCopy.unlock_byte(self, at: Int) {
 // Contents
 
 pub fn SparseCopy.write_block(self, block: Size, contents: [u8]) {
+  claim before io.File.write_at(_, at, written) {
+    @is_place_of(:block(block), at, written.size)
+      or @is_place_of(:checksum(block), at, written.size)
+  }
+
+  claim if succeeds { @has_written(:block(block), contents) }
+  claim if succeeds {
+    @has_written(:checksum(block), crc.crc32c(0, contents).le_bytes())
+  }
+
   span = @grid.span_of(block)
   if contents.size != span.size() { panic("a block is written whole") }
   @file.write_at(@blocks_at() + span.from, contents)
@@ -161,6 +238,13 @@ pub fn SparseCopy.sync(self) {
 
 // Fails unless a ready block still holds what was copied into it.
 pub fn SparseCopy.verify(self, block: Size) {
+  claim if succeeds {
+    any io.File.read_exact(_, _, _) returned some(contents) {
+      @has_read(:block(block), contents)
+        and @has_read(:checksum(block), crc.crc32c(0, contents).le_bytes())
+    }
+  }
+
   saved = @read_at(@checksums_at() + checksum_bytes * block, checksum_bytes)
   if saved.le32(0) != crc.crc32c(0, @read(@grid.span_of(block))) { fail Damaged {} }
 }
@@ -168,6 +252,17 @@ pub fn SparseCopy.verify(self, block: Size) {
 // Returns the bytes at these offsets of the source. Their blocks have to be ready.
 pub fn SparseCopy.read(self, span: Span) -> List<u8> {
   require span.to <= @grid.file_size
+  claim never uses files except [files.read]
+
+  // Each byte comes from its own block, at the place where `write_block` put it.
+  claim every contents: List<u8> {
+    if succeeds and io.holds(@file.name, contents) {
+      result.size == span.to - span.from and every at in span.from..span.to {
+        contents.get(@start_of(:block(at / @grid.block_size)) + at % @grid.block_size)
+          == result[at - span.from]
+      }
+    }
+  }
 
   @read_at(@blocks_at() + span.from, span.size())
 }
@@ -186,6 +281,8 @@ pub fn SparseCopy.tally(self) -> Tally {
 }
 
 pub fn SparseCopy.count_job(self, reused_bytes: Size) {
+  claim before io.File.write_at(_, at, written) { @is_place_of(:tally, at, written.size) }
+
   @lock_tally(:exclusive)
   @add_to_tally(reused_bytes) catch failure {
     @unlock_byte(tally_at)  // The job goes on to print, which may take a long time.

@@ -54,3 +54,23 @@ test "a file that was cut short is damage" {
   local.file.resize(each(0, 30, local.total_size() - 1))
   expect reopen() fails Damaged {}
 }
+
+// A proof doesn't know how long an encoding is.
+test "a header fits in its page" (header: Header) {
+  expect magic.size + bytes.encode(header).size <= page_bytes
+}
+
+// Copies outlive the program that made them, so moving a part would take a new `magic`.
+test "the parts stay where earlier versions put them" {
+  (count, checksums_page, blocks_page) =
+    each((1024, 3, 4), (1025, 3, 5), (4096, 3, 7), (4097, 4, 9))
+  header = Header { stamp: Stamp { ..some_stamp(), size: count * 4096 }, block_size: 4096 }
+  local = SparseCopy.of(io.open_to_write("copy"), header)
+  expect local.checksums_at() == checksums_page * 4096 and local.blocks_at() == blocks_page * 4096
+}
+
+test "a file that's cut short while it's open is damage" {
+  local = fresh()
+  local.file.resize(local.total_size() - 1)
+  expect local.read(Span { from: 4097, to: 4099 }) fails Damaged {}
+}
