@@ -18,7 +18,7 @@ pub fn Grid.span_of(self, block: Size) -> Span {
   Span { from: block * @block_size, to: min((block + 1) * @block_size, @file_size) }
 }
 
-spec fn Grid.overlaps(self, block: Int, span: Span) -> Bool {
+pub spec fn Grid.overlaps(self, block: Int, span: Span) -> Bool {
   max(span.from, block * @block_size) < min(span.to, (block + 1) * @block_size)
 }
 

@@ -32,15 +32,58 @@ pub type Job {
   checked: Set<Size> = Set(),
   copied: Set<Size> = Set(),
 }
+  // A job's copy is always of its own version of the source.
+  claim @origin.stamp == @local.stamp
+  // A block only counts as checked once it's verified, even in a method that goes on to fail.
+  claim every method {
+    every block in @checked {
+      (old @checked).has(block) or SparseCopy.verify(_, block) returned _
+    }
+  }
 
 pub fn Job.new(take origin: Source, take local: SparseCopy, patience: Duration = forever) -> Job {
   require origin.stamp == local.stamp
+  claim result.checked.is_empty()
 
   Job { origin, local, patience }
 }
 
+spec fn Job.has_checked(self, span: Span) -> Bool {
+  every at in span.from..span.to { @checked.has(at / @local.grid.block_size) }
+}
+
+// Whether this job has found the block marked ready, or has marked it so.
+spec fn is_known_ready(block: Int) -> Bool {
+  (any SparseCopy.state(_, asked) returned state { asked == block and state.is_ready })
+    or any SparseCopy.set_state(_, marked, state) returned _ { marked == block and state.is_ready }
+}
+
+// Whether `left` is `pending` without some blocks that are ready.
+spec fn is_what_remains(left: [Size], pending: [Size]) -> Bool {
+  (every block in left { pending.has(block) })
+    and every block in pending { left.has(block) or is_known_ready(block) }
+}
+
 // Makes sure that the copy has all of these bytes.
 pub fn Job.fill(edit self, spans: [Span]) {
+  claim if succeeds {
+    every span in spans { @has_checked(span) }
+  }
+
+  // Before that it was ready, and a sync came after every mark that this job saw or made.
+  claim before SparseCopy.verify(_, block) {
+    is_known_ready(block)
+      and after SparseCopy.state(_, _) returned _ { io.File.sync returned _ }
+      and after SparseCopy.set_state(_, _, _) returned _ { io.File.sync returned _ }
+  }
+
+  // It only goes after blocks that have some of these bytes.
+  claim before Job.gather(_, needed) {
+    every block in needed {
+      any span in spans { (old @local.grid).overlaps(block, span) }
+    }
+  }
+
   needed = @local.grid.cover(spans).filter(block => not @checked.has(block))
   if needed.is_empty() { return }
   @gather(needed)
@@ -48,7 +91,10 @@ pub fn Job.fill(edit self, spans: [Span]) {
   // This saves the marks, even those of a job that died before it could. So a power cut never makes
   // anyone fetch a block that has been in an answer.
   @local.sync()
-  for block in needed {
+  for position, block in needed {
+    invariant @checked.has_all(old @checked)
+    invariant every done in needed[..position] { @checked.has(done) }
+
     @local.verify(block)
     @checked.add(block)
   }
@@ -56,6 +102,8 @@ pub fn Job.fill(edit self, spans: [Span]) {
 
 // Returns bytes that an earlier `fill` has covered. It doesn't touch the source.
 pub fn Job.read(self, span: Span) -> List<u8> {
+  claim before SparseCopy.read(_, asked) { @has_checked(asked) }
+
   (first, end) = @local.grid.blocks_of(span)
   for block in first..end {
     if not @checked.has(block) { panic("a block is filled before it's read") }
@@ -77,13 +125,25 @@ pub fn Job.reused_bytes(self) -> Size {
 // Returns once all of the blocks are ready. It never waits while it holds a lock, so jobs can't
 // deadlock.
 fn Job.gather(edit self, needed: [Size]) {
+  claim if succeeds {
+    every block in needed { is_known_ready(block) }
+  }
+
+  claim before try_claim(_, block) { needed.has(block) }
+
   var pending = @copy_free_blocks(needed)
-  while not pending.is_empty() { pending = @wait_for_any(pending) }
+  while not pending.is_empty() {
+    invariant is_what_remains(pending, needed)
+
+    pending = @wait_for_any(pending)
+  }
 }
 
 // Tries the blocks again until one is ready, by its holder's work or by this job's if the holder
 // has died. Returns those that are still locked.
 fn Job.wait_for_any(edit self, pending: [Size]) -> List<Size> {
+  claim if succeeds { is_what_remains(result, pending) }
+
   started = Clock.monotonic()
   var pause = 1ms, has_spoken = false
   loop {
@@ -102,6 +162,8 @@ fn Job.wait_for_any(edit self, pending: [Size]) -> List<Size> {
 
 // Copies each block that's neither ready nor locked, and returns the locked ones.
 fn Job.copy_free_blocks(edit self, pending: [Size]) -> List<Size> {
+  claim if succeeds { is_what_remains(result, pending) }
+
   // Only blocks that this job needs and has claimed are fetched.
   claim before copy_batch(_, _, fetched) {
     every item in fetched {
@@ -111,6 +173,12 @@ fn Job.copy_free_blocks(edit self, pending: [Size]) -> List<Size> {
 
   var skipped = List<Size>(), batch = List<Claim>()
   for position, block in pending {
+    invariant every done in pending[..position] {
+      is_known_ready(done) or skipped.has(done) or any item in batch { item.block == done }
+    }
+
+    invariant position < pending.size or batch.is_empty()
+
     match try_claim(@local, block) {
       :ready => {}
       :busy => skipped.push(block)
@@ -129,6 +197,8 @@ fn Job.copy_free_blocks(edit self, pending: [Size]) -> List<Size> {
 }
 
 fn try_claim(local: SparseCopy, block: Size) -> Turn {
+  claim if succeeds and result is :ready { is_known_ready(block) }
+
   // A block is only claimed if it was found not to be ready after its lock was taken.
   claim before SparseCopy.set_state(_, marked, new_state) {
     marked == block and new_state == :claimed
@@ -158,6 +228,10 @@ fn try_claim(local: SparseCopy, block: Size) -> Turn {
 }
 
 fn copy_batch(origin: Source, local: SparseCopy, batch: [Claim]) {
+  claim if succeeds {
+    every item in batch { is_known_ready(item.block) }
+  }
+
   // A block is only marked once it has been written, and all that was written has been synced.
   claim before SparseCopy.set_state(_, marked, _) {
     SparseCopy.write_block(_, marked, _) returned _
