@@ -31,6 +31,9 @@ pub fn open(
     last Source.settle(settled) returned _ and settled.stamp == stamp
   }
 
+  // Whoever holds the folder never asks for a block, and so never waits for one.
+  claim never uses Disk.lock
+
   path = copy_path(folder, origin)
   local = find(path, origin.stamp) else find_or_make(folder, path, origin, block_size, patience)
 
@@ -65,6 +68,8 @@ pub fn open_to_read(folder: Path, origin: Source) -> SparseCopy? {
 
 // Removes a copy that can't be trusted, unless another job has already replaced it.
 pub fn discard(folder: Path, origin: Source, local: SparseCopy, patience: Duration = forever) {
+  claim never uses Disk.lock
+
   path = copy_path(folder, origin)
   _turn = lock(folder, patience)
   if local.is_at(path) { io.remove(path) }

@@ -4,7 +4,7 @@ import io
 import tasks
 import ./fasta { Span }
 import ./source { Source }
-import ./sparse { SparseCopy }
+import ./sparse { SparseCopy, holds_no_block }
 
 // Blocks are copied in batches that share one sync. Other jobs may be waiting for any block of a
 // batch, so it's kept small.
@@ -70,6 +70,13 @@ pub fn Job.fill(edit self, spans: [Span]) {
     every span in spans { @has_checked(span) }
   }
 
+  // It only waits for other jobs by sleeping, and holds no block then, so jobs can't deadlock. Nor
+  // does it hold any when it's done. If it fails, its locks last until the job is dropped.
+  claim before Tasks.sleep(_, _) { holds_no_block() }
+  claim if succeeds { holds_no_block() }
+  claim never uses Timer
+  claim never uses Disk.lock except [SparseCopy.try_lock, SparseCopy.unlock]
+
   // Before that it was ready, and a sync came after every mark that this job saw or made.
   claim before SparseCopy.verify(_, block) {
     is_known_ready(block)
@@ -122,14 +129,15 @@ pub fn Job.reused_bytes(self) -> Size {
   @checked.difference(@copied).keys().sum(block => @local.grid.span_of(block).size())
 }
 
-// Returns once all of the blocks are ready. It never waits while it holds a lock, so jobs can't
-// deadlock.
+// Returns once all of the blocks are ready.
 fn Job.gather(edit self, needed: [Size]) {
   claim if succeeds {
     every block in needed { is_known_ready(block) }
   }
 
   claim before try_claim(_, block) { needed.has(block) }
+  claim before Tasks.sleep(_, _) { holds_no_block() }
+  claim if succeeds { holds_no_block() }
 
   var pending = @copy_free_blocks(needed)
   while not pending.is_empty() {
@@ -142,7 +150,7 @@ fn Job.gather(edit self, needed: [Size]) {
 // Tries the blocks again until one is ready, by its holder's work or by this job's if the holder
 // has died. Returns those that are still locked.
 fn Job.wait_for_any(edit self, pending: [Size]) -> List<Size> {
-  claim if succeeds { is_what_remains(result, pending) }
+  claim if succeeds { is_what_remains(result, pending) and holds_no_block() }
 
   started = Clock.monotonic()
   var pause = 1ms, has_spoken = false
@@ -162,7 +170,7 @@ fn Job.wait_for_any(edit self, pending: [Size]) -> List<Size> {
 
 // Copies each block that's neither ready nor locked, and returns the locked ones.
 fn Job.copy_free_blocks(edit self, pending: [Size]) -> List<Size> {
-  claim if succeeds { is_what_remains(result, pending) }
+  claim if succeeds { is_what_remains(result, pending) and holds_no_block() }
 
   // Only blocks that this job needs and has claimed are fetched.
   claim before copy_batch(_, _, fetched) {
@@ -175,6 +183,10 @@ fn Job.copy_free_blocks(edit self, pending: [Size]) -> List<Size> {
   for position, block in pending {
     invariant every done in pending[..position] {
       is_known_ready(done) or skipped.has(done) or any item in batch { item.block == done }
+    }
+
+    invariant after SparseCopy.try_lock(_, locked) returned true {
+      SparseCopy.unlock(_, locked) returned _ or any item in batch { item.block == locked }
     }
 
     invariant position < pending.size or batch.is_empty()
@@ -229,7 +241,9 @@ fn try_claim(local: SparseCopy, block: Size) -> Turn {
 
 fn copy_batch(origin: Source, local: SparseCopy, batch: [Claim]) {
   claim if succeeds {
-    every item in batch { is_known_ready(item.block) }
+    every item in batch {
+      is_known_ready(item.block) and SparseCopy.unlock(_, item.block) returned _
+    }
   }
 
   // A block is only marked once it has been written, and all that was written has been synced.

@@ -62,3 +62,27 @@ test "a dead job's block is copied afresh, and counts as recovered" {
   expect job.fill_and_read(everything) == io.read("ref")
   expect job.states() == [:ready, :ready, :recovered, :ready]
 }
+
+test "a job that has copied several batches holds none of them while it waits" {
+  io.save("big", "ACGT".repeat(10 << 18))
+  var jobs = List.filled_by(2, _ => {
+    origin = Source.open("big")
+    local = cache.open("cache", origin, 1 << 20)
+    Job.new(origin, local, 1m)
+  })
+
+  slow = jobs.remove(0)
+  held = each(0, 9)  // The last block is what sends off a batch that isn't full.
+  expect try_claim(slow.local, held) is :claimed(_)
+  _ = tasks.all(
+    () => {
+      expect jobs[0].fill([Span { from: 0, to: 10 << 20 }]) fails GaveUp {}
+    },
+    () => {
+      _ = tasks.sleep(5s)
+      for block in 0..10 {
+        expect slow.local.try_lock(block) and slow.local.state(block).is_ready == (block != held)
+      }
+    },
+  )
+}

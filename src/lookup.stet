@@ -55,6 +55,8 @@ pub fn print_regions(request: Request) {
 }
 
 fn gather_with_retries(request: Request) -> Gathered {
+  claim if succeeds { last gather_blocks returned _ }
+
   for _ in 1..max_attempts {
     return gather(request) catch failure {
       match failure {
@@ -73,6 +75,11 @@ fn gather_with_retries(request: Request) -> Gathered {
 }
 
 fn gather(request: Request) -> Gathered {
+  claim if succeeds { last gather_blocks returned _ }
+
+  // Printing waits for whoever reads it, so no block is locked by then.
+  claim if succeeds { sparse.holds_no_block() }
+
   // The index is read after the source is opened, and before that version is confirmed.
   claim before index.load(_, _) { Source.open returned _ }
   claim before cache.open(_, _, _, _) {
@@ -90,6 +97,8 @@ fn gather(request: Request) -> Gathered {
   var job = Job.new(origin, local, request.patience)
   gather_blocks(edit job, wanted) catch failure {
     if failure is sparse.Damaged(_) | sparse.Unsaved(_) {
+      // The job keeps its blocks while it waits for the folder, or another could mark them ready in
+      // a file that has lost them. That can't deadlock, since the folder's holder needs no block.
       cache.discard(request.cache_folder, job.origin, job.local, request.patience) catch cause {
         Log.line("fillref: a bad copy may have been left in the cache: {cause}")
       }
@@ -102,6 +111,9 @@ fn gather(request: Request) -> Gathered {
 }
 
 fn gather_blocks(edit job: Job, wanted: [Region]) {
+  claim before SparseCopy.count_job(_, _) { sparse.holds_no_block() }
+  claim if succeeds { sparse.holds_no_block() }
+
   file_size = job.local.grid.file_size
   job.fill(answer.needed_spans(wanted, file_size))
   answer.check(wanted, file_size, span => job.fill_and_read(span))

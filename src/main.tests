@@ -399,24 +399,65 @@ test "a suspended job holds up only those that need its blocks" with scenarios {
   })
 }
 
+// Runs `scene` as another program on the jobs' machine.
+fn as_other_program(scene: fn() fails io.Error) {
+  main_host().run_function(() => scene() catch e { panic("{e}") })
+}
+
 test "a job gives up on a locked folder, and on a source that's never finished" with scenarios {
   with_genome(sample(), () => {
-    main_host().run_function(() => {
-      {
-        io.make_folders("cache")
-        lock = io.lock("cache/")
-        expect run_get("chr1 --wait 1s")
-          == refused(4, "gave up waiting for a job that is making a copy")
-        _ = take lock
+    as_other_program(() => {
+      io.make_folders("cache")
+      lock = io.lock("cache/")
+      expect run_get("chr1 --wait 1s")
+        == refused(4, "gave up waiting for a job that is making a copy")
+      _ = take lock
 
-        writer = io.open_to_write("ref.fa")
-        outcome = run_get("chr1")
-        expect outcome.exit_code == 4 and outcome.stdout == ""
-        expect outcome.stderr.ends_with("the source is still being written, so try again later\n")
-        writer.close()
-      } catch e {
-        panic("{e}")
-      }
+      writer = io.open_to_write("ref.fa")
+      outcome = run_get("chr1")
+      expect outcome.exit_code == 4 and outcome.stdout == ""
+      expect outcome.stderr.ends_with("the source is still being written, so try again later\n")
+      writer.close()
     })
+  })
+}
+
+test "a job that's stuck on the tally only keeps others out of the report" with scenarios {
+  with_genome(sample(), () => {
+    expect run_get("chr2").exit_code == 0
+    name = copy_name() else panic("no copy")
+    as_other_program(() => {
+      file = io.open_to_write(system.any_path(name))
+      expect Disk.lock(file.handle, 4096, 1, each(system.Lock.shared, :exclusive)) is :done
+      outcome = run_get("chr1:1-9")
+      expect outcome.exit_code == 0 and outcome.stdout == sample().record("chr1", 1, 9)
+      expect outcome.stderr.starts_with("fillref: this job won't be in the report")
+    })
+
+    expect reported("jobs answered") == "1"
+  })
+}
+
+test "a job whose sync failed keeps its blocks until it has thrown the copy away" with scenarios {
+  with_genome(sample(), () => {
+    expect run_get("chr2").exit_code == 0
+    as_other_program(() => {
+      folder = io.lock("cache/")
+      set_disk_fault(:error_after(1))  // The first sync is the folder's.
+      failing = start_command(get_command("chr1"))
+      wait(1s)
+      set_disk_fault(:ok)
+      next = start_command(get_command("chr1:1-18000"))
+      wait(1s)
+      expect reported("being copied") == "4 blocks"
+      expect run_get("chr2:1-9 --wait 0s") == printed(sample().record("chr2", 1, 9))
+
+      _ = take folder
+      expect failing.wait_for_exit(1m) == 3
+      expect next.wait_for_exit(1m) == 0 and next.stdout() == sample().record("chr1", 1, 18_000)
+    })
+
+    power_loss()
+    expect ready_blocks() == [0, 1, 2, 3, 4]
   })
 }

@@ -184,10 +184,29 @@ pub fn SparseCopy.set_state(self, block: Size, state: State) {
 
 // Returns false if another job has the block. The kernel lets go of a job's locks when it dies.
 pub fn SparseCopy.try_lock(self, block: Size) -> Bool {
+  claim before Disk.lock(_, at, size, mode) {
+    at == @start_of(:state(block)) and size == 1 and mode == :exclusive
+  }
+
+  claim if succeeds { result == (Disk.lock returned :done) }
+
   @try_lock_byte(states_at + block, :exclusive)
 }
 
-pub fn SparseCopy.unlock(self, block: Size) { @unlock_byte(states_at + block) }
+pub fn SparseCopy.unlock(self, block: Size) {
+  claim before Disk.lock(_, at, size, mode) {
+    at == @start_of(:state(block)) and size == 1 and mode == :unlock
+  }
+
+  claim if succeeds { Disk.lock returned :done }
+
+  @unlock_byte(states_at + block)
+}
+
+// Whether every block that has been locked has since been unlocked.
+pub spec fn holds_no_block() -> Bool {
+  after SparseCopy.try_lock(_, block) returned true { SparseCopy.unlock(_, block) returned _ }
+}
 
 // Whether the job that claimed this block is gone. It takes no lock, so no job skips the block.
 pub fn SparseCopy.is_abandoned(self, block: Size) -> Bool {
@@ -281,7 +300,16 @@ pub fn SparseCopy.tally(self) -> Tally {
 }
 
 pub fn SparseCopy.count_job(self, reused_bytes: Size) {
-  claim before io.File.write_at(_, at, written) { @is_place_of(:tally, at, written.size) }
+  claim before io.File.write_at(_, at, written) {
+    @is_place_of(:tally, at, written.size) and last Disk.lock(mode: :exclusive) returned :done
+  }
+
+  claim before Disk.lock(_, at, size, _) { at == @start_of(:tally) and size == 1 }
+
+  // It lets go of the tally, even if it fails.
+  claim after Disk.lock(_, _, _, mode) returned :done {
+    mode == :unlock or Disk.lock(mode: :unlock) called
+  }
 
   @lock_tally(:exclusive)
   @add_to_tally(reused_bytes) catch failure {
