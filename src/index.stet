@@ -4,6 +4,7 @@ import io
 import ./fasta { Sequence }
 
 pub type Index { pub readonly sequences: Map<Text, Sequence> }
+  claim every name, sequence in @sequences { sequence.name == name }
 
 pub table Flaw    | message: LogLine {
   not_five_fields | "expected a name and four numbers, with tabs between them"

@@ -19,7 +19,53 @@ pub table Flaw | message: LogLine {
 pub data Invalid { title: Text, flaw: Flaw }
 
 pub fn resolve(known: Index, title: Str) -> Region {
+  // Whatever is accepted, the region is the one that the title spells out.
+  claim if succeeds { result.title == title and result.is_as_titled(known) }
+  claim never panics
+
   find(known, title) catch flaw { fail Invalid { title, flaw } }
+}
+
+spec fn Region.is_as_titled(self, known: Index) -> Bool {
+  if known.sequences.get(@title) is some(whole) {
+    return @sequence == whole and @from == 0 and @to == whole.length
+  }
+
+  (name, some(range)) = @title.cut_last(':') else return false
+  (first, rest) = range.cut('-')
+  last = rest else []
+  known.sequences.get(name) == @sequence
+    and number_in(first) == @from + 1
+    and if last.is_empty() { @to == @sequence.length } else { number_in(last) == @to }
+}
+
+spec fn number_in(text: [u8]) -> Int? { text.replace(",", "").parse_digits(10) }
+
+// NAME:FIRST-LAST is accepted just when the sequence has those positions, and gives just those.
+pub proof fn a_range_gives_its_positions(
+  known: Index,
+  title: Str,
+  name: Str,
+  first: Size,
+  last: Size,
+) {
+  require title == "{name}:{first}-{last}",
+    known.sequences.has(name),
+    not known.sequences.has(title)
+
+  spec sequence = known.sequences[name]
+  claim if 1 <= first <= last <= sequence.length {
+    region = resolve(known, title)
+    region.sequence == sequence and region.from + 1 == first and region.to == last
+  } else {
+    resolve(known, title) fails _
+  }
+
+  number_reads_back(first, 0)
+  number_reads_back(last, 0)
+  prove title.cut_last(':') == (name.bytes, some("{first}-{last}".bytes))
+  prove "{first}-{last}".cut('-') == (decimal(first), some(decimal(last)))
+  prove number_in(decimal(first)) == first and number_in(decimal(last)) == last
 }
 
 // Names can have colons in them, as HLA-A*01:01 does, so both readings are tried.
@@ -54,6 +100,9 @@ fn parse_range(text: Str) -> (Size, Size?)? {
 }
 
 fn parse_position(text: Str) -> Size? {
+  claim result
+    == if number_in(text) is some(number) and 1 <= number <= 1 << 56 { some(number) } else { none }
+
   position = try text.replace(",", "").parse_digits(10)
   if position == 0 { none } else { Size.of(position) }
 }
