@@ -51,12 +51,21 @@ pub fn is_letter(byte: u8) -> Bool { '!' <= byte <= '~' and byte != '>' }
 pub fn is_blank(byte: u8) -> Bool { byte is '\n' | '\r' | ' ' | '\t' }
 
 // How many places for letters there are before this offset of the file.
-spec fn Sequence.places_before(self, at: Int) -> Int {
+pub spec fn Sequence.places_before(self, at: Int) -> Int {
   (at - @offset) / @line_bytes * @line_letters + min((at - @offset) % @line_bytes, @line_letters)
 }
 
+// The index's own rule for which byte of the file is the letter at a position.
+pub spec fn Sequence.letter_in(self, file: [u8], position: Int) -> u8 {
+  file.get(@offset + position / @line_letters * @line_bytes + position % @line_letters) else 0
+}
+
+pub spec fn Sequence.letters_in(self, file: [u8], from: Int, to: Int) -> [u8] {
+  range_list(from, to).map(position => @letter_in(file, position))
+}
+
 // Whether the index allows this byte at this offset of the file.
-spec fn Sequence.fits(self, at: Int, byte: u8) -> Bool {
+pub spec fn Sequence.fits(self, at: Int, byte: u8) -> Bool {
   if (at - @offset) % @line_bytes < @line_letters { is_letter(byte) } else { is_blank(byte) }
 }
 
@@ -105,6 +114,35 @@ pub fn Sequence.letters(self, at: Size, bytes: [u8]) -> List<u8>? {
   }
 
   letters
+}
+
+// Where a part of the file is laid out as the index says, dropping its line breaks leaves the
+// letter at each of its positions, once and in order.
+pub proof fn unbroken_is_exact(sequence: Sequence, file: [u8], from: Int, to: Int) {
+  require sequence.offset <= from <= to <= file.size
+  require every at in from..to { sequence.fits(at, file[at]) }
+  decreases to - from
+  claim sequence.places_before(from) <= sequence.places_before(to)
+  claim file[from..to].filter(byte => not is_blank(byte))
+    == sequence.letters_in(file, sequence.places_before(from), sequence.places_before(to))
+
+  if from < to {
+    unbroken_is_exact(sequence, file, from, to - 1)
+    next_place(sequence, file, to - 1)
+    prove file[from..to] == file[from..to - 1] + [file[to - 1]]
+  }
+}
+
+proof fn next_place(sequence: Sequence, file: [u8], at: Int) {
+  require sequence.offset <= at < file.size, sequence.fits(at, file[at])
+
+  spec position = sequence.places_before(at)
+  claim if is_blank(file[at]) {
+    sequence.places_before(at + 1) == position
+  } else {
+    sequence.places_before(at + 1) == position + 1
+      and sequence.letter_in(file, position) == file[at]
+  }
 }
 
 proof fn same_line(start: Int, step: Int, line_bytes: Int) {
