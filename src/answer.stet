@@ -1,6 +1,10 @@
-// Turns regions into FASTA records. The file's bytes come from a function that the caller passes.
+// Checks regions against the file's bytes, and prints them as FASTA records.
+import io
 import ./fasta { Sequence, Span }
+import ./fill { Job }
+import ./output { Output }
 import ./regions { Region }
+import ./sparse { copy_reads_as }
 
 // A region is read this much at a time, so that a whole chromosome needs little memory.
 const piece_bytes = 1 << 20
@@ -24,12 +28,10 @@ pub fn check<E>(wanted: [Region], file_size: Size, read_bytes: fn(Span) -> List<
       fail StaleIndex { name: sequence.name }
     }
 
-    each_piece(sequence, head_of(sequence), read_bytes, _ => {})
+    check_layout(sequence, head_of(sequence), read_bytes)
   }
 
-  for region in wanted {
-    each_piece(region.sequence, region.span(), read_bytes, _ => {})
-  }
+  for region in wanted { check_layout(region.sequence, region.span(), read_bytes) }
 }
 
 // Returns the bytes that `check` and `write` will read, so that they can all be fetched together.
@@ -101,35 +103,121 @@ fn has_end<E>(sequence: Sequence, file_size: Size, read_bytes: fn(Span) -> List<
   }
 }
 
-// Passes each region to `add` as a FASTA record, with `width` letters in a line, or all of them if
-// that's 0.
-pub fn write<E>(
-  wanted: [Region],
-  width: Size,
-  read_bytes: fn(Span) -> List<u8> fails E,
-  add: fn([u8]) fails E,
-) fails E | StaleIndex {
-  for region in wanted {
-    add(">{region.title}\n")
-    var column: Size = 0
-    each_piece(region.sequence, region.span(), read_bytes, letters => {
-      add(wrap(letters, width, edit column))
-    })
-
-    if column > 0 { add("\n") }
+fn check_layout<E>(sequence: Sequence, span: Span, read_bytes: fn(Span) -> List<u8> fails E)
+    fails E | StaleIndex {
+  for from in span.from..span.to by piece_bytes {
+    _ = letters_of(sequence, from, read_bytes(piece_of(span, from)))
   }
 }
 
-fn each_piece<E>(
-  sequence: Sequence,
-  span: Span,
-  read_bytes: fn(Span) -> List<u8> fails E,
-  handle: fn([u8]) fails E,
-) fails E | StaleIndex {
-  for from in span.from..span.to by piece_bytes {
-    bytes = read_bytes(Span { from, to: min(from + piece_bytes, span.to) })
-    handle(sequence.letters(from, bytes) else fail StaleIndex { name: sequence.name })
+fn piece_of(span: Span, from: Size) -> Span { Span { from, to: min(from + piece_bytes, span.to) } }
+
+fn letters_of(sequence: Sequence, at: Size, bytes: [u8]) -> List<u8> {
+  sequence.letters(at, bytes) else fail StaleIndex { name: sequence.name }
+}
+
+// A region's FASTA record: its title, and then the letter at each of its positions in `file`, with
+// `width` of them in a line, or all of them if that's 0.
+pub spec fn record(region: Region, width: Size, file: [u8]) -> [u8] {
+  last_break: [u8] = if column_after(region.to - region.from, width) > 0 { ['\n'] } else { [] }
+  record_up_to(region.to, region, width, file) + last_break
+}
+
+spec fn record_up_to(position: Int, region: Region, width: Size, file: [u8]) -> [u8] {
+  ">{region.title}\n".bytes
+    + wrapped(region.sequence.letters_in(file, region.from, position), width, 0)
+}
+
+// Prints each region's record. The job has to have their blocks.
+pub fn write(wanted: [Region], width: Size, job: Job) {
+  claim never uses files except [files.read]
+
+  // Whatever the copy holds, all of each region is printed, once and in order, and nothing else is.
+  claim every file: List<u8> {
+    if succeeds and copy_reads_as(file) {
+      io.printed() == wanted.flat_map(region => record(region, width, file))
+    }
   }
+
+  // It only refuses a region that isn't laid out as the index says.
+  claim every file: List<u8> {
+    if fails StaleIndex(_) and copy_reads_as(file) {
+      any region in wanted { not region.sequence.is_laid_out(file, region.span()) }
+    }
+  }
+
+  var out = Output()
+  for done, region in wanted {
+    invariant every file: List<u8> {
+      if copy_reads_as(file) {
+        out.so_far() == wanted[..done].flat_map(each => record(each, width, file))
+      }
+    }
+
+    write_record(region, width, job, edit out)
+  }
+
+  out.flush()
+}
+
+fn write_record(region: Region, width: Size, job: Job, edit out: Output) {
+  claim every file: List<u8> {
+    if succeeds and copy_reads_as(file) {
+      out.so_far() == old out.pending + record(region, width, file)
+    }
+  }
+
+  claim every file: List<u8> {
+    if fails StaleIndex(_) and copy_reads_as(file) {
+      not region.sequence.is_laid_out(file, region.span())
+    }
+  }
+
+  sequence = region.sequence
+  span = region.span()
+  out.add(">{region.title}\n")
+  var column: Size = 0, from = span.from
+  spec var position: Int = region.from
+  while from < span.to {
+    invariant span.from <= from <= span.to
+    invariant region.to - position == sequence.places_before(span.to) - sequence.places_before(from)
+    invariant position >= region.from and column == column_after(position - region.from, width)
+    invariant every file: List<u8> {
+      if copy_reads_as(file) {
+        out.so_far() == old out.pending + record_up_to(position, region, width, file)
+      }
+    }
+
+    piece = piece_of(span, from)
+    letters = read_letters(sequence, piece, job)
+    prove every file: List<u8> {
+      record_up_to(position + letters.size, region, width, file)
+        == record_up_to(position, region, width, file)
+          + wrapped(sequence.letters_in(file, position, position + letters.size), width, column)
+    } by {
+      record_grows(region, width, file, position, position + letters.size)
+    }
+
+    proof columns_add_up(position - region.from, letters.size, width)
+    out.add(wrap(letters, width, edit column))
+    from = piece.to
+    spec position += letters.size
+  }
+
+  if column > 0 { out.add("\n") }
+}
+
+fn read_letters(sequence: Sequence, piece: Span, job: Job) -> List<u8> {
+  spec from = sequence.places_before(piece.from)
+  spec to = sequence.places_before(piece.to)
+  claim if succeeds { result.size == to - from }
+  claim every file: List<u8> {
+    if succeeds and copy_reads_as(file) { result == sequence.letters_in(file, from, to) }
+  } by {
+    fasta.unbroken_is_exact(sequence, file, piece.from, piece.to)
+  }
+
+  letters_of(sequence, piece.from, job.read(piece))
 }
 
 // Breaks letters into lines. `column` is how many letters the unfinished line has.
@@ -202,4 +290,17 @@ proof fn wraps_one_line(letters: [u8], width: Size, column: Int) {
     == if width > 0 and column + letters.size == width { letters + ['\n'] } else { letters }
 
   if not letters.is_empty() { wraps_one_line(letters[..letters.size - 1], width, column) }
+}
+
+proof fn record_grows(region: Region, width: Size, file: [u8], from: Int, to: Int) {
+  require region.from <= from <= to
+
+  spec before = region.sequence.letters_in(file, region.from, from)
+  spec added = region.sequence.letters_in(file, from, to)
+  claim record_up_to(to, region, width, file)
+    == record_up_to(from, region, width, file)
+      + wrapped(added, width, column_after(from - region.from, width))
+
+  prove region.sequence.letters_in(file, region.from, to) == before + added
+  wraps_in_pieces(before, added, width, 0)
 }

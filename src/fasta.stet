@@ -69,6 +69,10 @@ pub spec fn Sequence.fits(self, at: Int, byte: u8) -> Bool {
   if (at - @offset) % @line_bytes < @line_letters { is_letter(byte) } else { is_blank(byte) }
 }
 
+pub spec fn Sequence.is_laid_out(self, file: [u8], span: Span) -> Bool {
+  span.to <= file.size and every at in span.from..span.to { @fits(at, file[at]) }
+}
+
 // Returns the letters in `bytes`, which are the part of this sequence that begins at offset `at` of
 // the file. Returns none unless letters and line breaks are just where the sequence says.
 pub fn Sequence.letters(self, at: Size, bytes: [u8]) -> List<u8>? {

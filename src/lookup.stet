@@ -29,7 +29,7 @@ data Gathered { job: Job, wanted: List<Region> }
 
 pub fn print_regions(request: Request) {
   // Nothing is printed until every block is in one copy, and nothing is fetched from then on.
-  claim before answer.write(_, _, _, _) { last gather_blocks returned _ }
+  claim before answer.write(_, _, _) { last gather_blocks returned _ }
   claim before Source.read(_, _) { answer.write never called }
 
   // These are the only ways to fetch a block or to mark one, so their claims cover the command.
@@ -51,7 +51,7 @@ pub fn print_regions(request: Request) {
   ]
 
   Gathered { job, wanted } = gather_with_retries(request)
-  io.with_stdout(add => answer.write(wanted, request.width, span => job.read(span), add))
+  answer.write(wanted, request.width, job)
 }
 
 fn gather_with_retries(request: Request) -> Gathered {

@@ -286,6 +286,13 @@ pub fn SparseCopy.read(self, span: Span) -> List<u8> {
   @read_at(@blocks_at() + span.from, span.size())
 }
 
+// Whether every read of the copy has given the bytes that `file` has at those offsets.
+pub spec fn copy_reads_as(file: [u8]) -> Bool {
+  every SparseCopy.read(_, span) returned found {
+    span.to <= file.size and found == file[span.from..span.to]
+  }
+}
+
 // The tally
 
 // What the report can't work out from the states. It isn't synced, so a power cut may lose the

@@ -73,6 +73,25 @@ def test_a_whole_chromosome_is_wrapped_like_the_source():
     assert printed == HEADER + wrap(old)
 
 
+def test_a_bad_line_in_a_late_piece_stops_all_output():
+    contents = bytearray(HEADER + wrap(old[:3_000_000]))
+    contents[len(HEADER) + 61 * 49_000] = ord("\n")
+    with open("uneven.fa", "wb") as source:
+        source.write(contents)
+    with open("uneven.fa.fai", "w") as index:
+        index.write("chr1\t3000000\t6\t60\t61\n")
+
+    done = subprocess.run(command("uneven", "chr1", source="uneven.fa"), capture_output=True)
+    assert done.returncode == 1 and done.stdout == b""
+
+
+def test_lost_output_fails_the_job():
+    for region in ["chr1:1-9", "chr1"]:
+        with open("/dev/full", "wb") as full:
+            done = subprocess.run(command("wrapped", region), stdout=full, stderr=subprocess.PIPE)
+        assert done.returncode == 3 and b"the disk is full" in done.stderr
+
+
 def test_a_killed_job_is_recovered():
     cache, job = suspend_while_copying("killed")
     held = reported(cache, "being copied")
@@ -126,6 +145,8 @@ children = []
 try:
     test_each_block_is_copied_once()
     test_a_whole_chromosome_is_wrapped_like_the_source()
+    test_a_bad_line_in_a_late_piece_stops_all_output()
+    test_lost_output_fails_the_job()
     test_a_killed_job_is_recovered()
     test_a_terabyte_source_takes_little_room()
     test_a_change_is_never_mixed_in()
