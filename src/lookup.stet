@@ -27,10 +27,27 @@ pub data Request {
 // A job that has all of the blocks for these regions.
 data Gathered { job: Job, wanted: List<Region> }
 
+// Whether these are the request's regions, in its order, by the index that was loaded last.
+spec fn is_asked_for(wanted: [Region], request: Request) -> Bool {
+  wanted.size == request.titles.size
+    and last index.load returned known
+    and every i, region in wanted {
+      region.title == request.titles[i] and region.is_as_titled(known)
+    }
+}
+
 pub fn print_regions(request: Request) {
   // Nothing is printed until every block is in one copy, and nothing is fetched from then on.
   claim before answer.write(_, _, _) { last gather_blocks returned _ }
   claim before Source.read(_, _) { answer.write never called }
+
+  // It prints once, and what it prints is what was asked for.
+  claim if succeeds { answer.write.calls.size == 1 and answer.write never failed }
+  claim before answer.write(wanted, width, _) {
+    is_asked_for(wanted, request) and width == request.width
+  }
+
+  claim never uses Stdout except [answer.write]
 
   // These are the only ways to fetch a block or to mark one, so their claims cover the command.
   claim never uses Source.read except [fill.copy_batch]
@@ -55,7 +72,9 @@ pub fn print_regions(request: Request) {
 }
 
 fn gather_with_retries(request: Request) -> Gathered {
-  claim if succeeds { last gather_blocks returned _ }
+  claim if succeeds {
+    last gather_blocks returned _ and is_asked_for(result.wanted, request)
+  }
 
   for _ in 1..max_attempts {
     return gather(request) catch failure {
@@ -75,7 +94,9 @@ fn gather_with_retries(request: Request) -> Gathered {
 }
 
 fn gather(request: Request) -> Gathered {
-  claim if succeeds { last gather_blocks returned _ }
+  claim if succeeds {
+    last gather_blocks returned _ and is_asked_for(result.wanted, request)
+  }
 
   // Printing waits for whoever reads it, so no block is locked by then.
   claim if succeeds { sparse.holds_no_block() }

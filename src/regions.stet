@@ -26,7 +26,7 @@ pub fn resolve(known: Index, title: Str) -> Region {
   find(known, title) catch flaw { fail Invalid { title, flaw } }
 }
 
-spec fn Region.is_as_titled(self, known: Index) -> Bool {
+pub spec fn Region.is_as_titled(self, known: Index) -> Bool {
   if known.sequences.get(@title) is some(whole) {
     return @sequence == whole and @from == 0 and @to == whole.length
   }
