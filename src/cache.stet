@@ -55,7 +55,10 @@ fn find_or_make(
 
   // This also stops a job that has been held up from throwing away a newer version's copy.
   origin.settle()
-  renew(folder, path, origin.stamp, block_size)
+  renew(folder, path, origin.stamp, block_size) catch io.Error { reason: :missing, .. } {
+    fail sparse.Removed {}  // Someone has emptied the cache, draft and all.
+  }
+
   find(path, origin.stamp) else fail sparse.Damaged {}
 }
 

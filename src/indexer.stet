@@ -36,6 +36,8 @@ type Indexer {
 }
 
 pub fn print_index(source_path: Path) {
+  claim never uses files except [files.read]
+
   origin = Source.open(source_path)
   size = origin.stamp.size
   var indexer = Indexer {}

@@ -182,6 +182,24 @@ test "whenever the source changes, an answer is all old or all new" with scenari
   })
 }
 
+test "a source and its index that are replaced together are never mixed" with scenarios {
+  set_time_limit(120s)
+  newer = Genome { sequences: [("chr0", "ACGT")] + sample(2).sequences, width: 70 }
+  with_genome(sample(1), () => {
+    operation = each(1..=150)
+    (paused, other) = sim.pause_at_file_operation(
+      operation,
+      longest_pause,
+      () => run_get("chr1:1-18000"),
+      _ => install(newer),
+    )
+
+    if operation == 150 { expect other is none }  // So no operation was left out.
+    expect paused.exit_code == 0
+    expect [sample(1), newer].any(genome => paused.stdout == genome.record("chr1", 1, 18_000))
+  })
+}
+
 // Crashes and bad disks
 
 fn copy_name() -> Text? {
@@ -300,6 +318,25 @@ test "a header that's damaged but still reads never gives a wrong letter" with s
       stdout: sample().record("chr1", 1, 18_000),
       stderr: "fillref: the copy was damaged, so this job starts over\n",
     }
+  })
+}
+
+test "the cache's files can be deleted at any moment of a job" with scenarios {
+  set_time_limit(120s)
+  with_genome(sample(), () => {
+    if each(false, true) { expect run_get("chr2:1-1").exit_code == 0 }
+    operation = each(1..=150)
+    (paused, other) = sim.pause_at_file_operation(
+      operation,
+      longest_pause,
+      () => run_get("chr1:1-18000"),
+      _ => as_other_program(() => if io.exists("cache") {
+        for name in io.list_names("cache") { io.remove("cache/{name}") }
+      }),
+    )
+
+    if operation == 150 { expect other is none }  // So no operation was left out.
+    expect paused.exit_code == 0 and paused.stdout == sample().record("chr1", 1, 18_000)
   })
 }
 

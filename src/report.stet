@@ -11,6 +11,9 @@ import ./source { Source }
 import ./sparse { SparseCopy, State }
 
 pub fn print_report(source_path: Path, index_path: Path?, cache_folder: Path) {
+  claim never uses files except [files.read, Disk.lock, Disk.is_locked]
+  claim never uses Disk.lock except [SparseCopy.tally]
+
   origin = Source.open(source_path)
   local = cache.open_to_read(cache_folder, origin) else {
     Console.print("The cache has no copy of the source as it is now.")

@@ -32,6 +32,8 @@ pub type Source {
 }
 
 pub fn Source.open(path: Path) -> Source {
+  claim never uses files except [files.read]
+
   // The stamp is that of the very file that will be read.
   claim if succeeds {
     result.path == path and any file_details.metadata_of<io.File>(file) returned details {

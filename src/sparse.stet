@@ -249,6 +249,10 @@ pub fn SparseCopy.write_block(self, block: Size, contents: [u8]) {
 }
 
 pub fn SparseCopy.sync(self) {
+  claim if succeeds {
+    any io.File.sync(file) returned _ { identical(file, @file) }
+  }
+
   @file.sync() catch cause {
     if cause.reason == :missing { fail Removed {} }
     fail Unsaved { cause }
