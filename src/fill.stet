@@ -120,6 +120,8 @@ pub fn Job.read(self, span: Span) -> List<u8> {
 }
 
 pub fn Job.fill_and_read(edit self, span: Span) -> List<u8> {
+  claim if succeeds { holds_no_block() }
+
   @fill([span])
   @read(span)
 }
@@ -283,6 +285,9 @@ fn copy_batch(origin: Source, local: SparseCopy, batch: [Claim]) {
   origin.confirm()
   local.sync()
   for claimed in batch {
+    // Without this, the proof takes a long search.
+    invariant after SparseCopy.write_block(_, _, _) returned _ { io.File.sync returned _ }
+
     local.set_state(claimed.block, if claimed.was_abandoned { :recovered } else { :ready })
     local.unlock(claimed.block)
   }
