@@ -274,7 +274,6 @@ proof fn wraps_in_pieces(first: [u8], second: [u8], width: Size, column: Int) {
   if not second.is_empty() {
     wraps_in_pieces(first, second[..second.size - 1], width, column)
     columns_add_up(column + first.size, second.size, width)
-    prove (first + second)[..first.size + second.size - 1] == first + second[..second.size - 1]
   }
 }
 

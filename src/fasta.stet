@@ -133,7 +133,6 @@ pub proof fn unbroken_is_exact(sequence: Sequence, file: [u8], from: Int, to: In
   if from < to {
     unbroken_is_exact(sequence, file, from, to - 1)
     next_place(sequence, file, to - 1)
-    prove file[from..to] == file[from..to - 1] + [file[to - 1]]
   }
 }
 

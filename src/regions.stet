@@ -63,7 +63,6 @@ pub proof fn a_range_gives_its_positions(
 
   number_reads_back(first, 0)
   number_reads_back(last, 0)
-  prove title.cut_last(':') == (name.bytes, some("{first}-{last}".bytes))
   prove "{first}-{last}".cut('-') == (decimal(first), some(decimal(last)))
   prove number_in(decimal(first)) == first and number_in(decimal(last)) == last
 }
