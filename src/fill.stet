@@ -278,16 +278,18 @@ fn copy_batch(origin: Source, local: SparseCopy, batch: [Claim]) {
     last SparseCopy.set_state(_, marked, state) returned _ and marked == unlocked and state.is_ready
   }
 
-  for claimed in batch {
+  for position, claimed in batch {
+    // Without this, the proof takes a long search.
+    invariant every item in batch[..position] {
+      SparseCopy.write_block(_, item.block, _) returned _
+    }
+
     local.write_block(claimed.block, origin.read(local.grid.span_of(claimed.block)))
   }
 
   origin.confirm()
   local.sync()
   for claimed in batch {
-    // Without this, the proof takes a long search.
-    invariant after SparseCopy.write_block(_, _, _) returned _ { io.File.sync returned _ }
-
     local.set_state(claimed.block, if claimed.was_abandoned { :recovered } else { :ready })
     local.unlock(claimed.block)
   }

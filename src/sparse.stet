@@ -249,9 +249,8 @@ pub fn SparseCopy.write_block(self, block: Size, contents: [u8]) {
 }
 
 pub fn SparseCopy.sync(self) {
-  claim if succeeds {
-    any io.File.sync(file) returned _ { identical(file, @file) }
-  }
+  claim before io.File.sync(file) { identical(file, @file) }
+  claim if succeeds { io.File.sync returned _ }
 
   @file.sync() catch cause {
     if cause.reason == :missing { fail Removed {} }
