@@ -215,7 +215,13 @@ fn try_claim(local: SparseCopy, block: Size) -> Turn {
 
   // A block is only claimed if it was found not to be ready after its lock was taken.
   claim before SparseCopy.set_state(_, marked, new_state) {
-    marked == block and new_state == :claimed
+    marked == block
+      and new_state == :claimed
+      and SparseCopy.try_lock(_, block) returned true
+      and SparseCopy.unlock never called
+      and after SparseCopy.try_lock(_, _) returned _ {
+        last SparseCopy.state(_, block) returned found and not found.is_ready
+      }
   }
 
   claim if succeeds and result is :claimed(claimed) {

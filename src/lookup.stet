@@ -54,6 +54,10 @@ pub fn print_regions(request: Request) {
   claim never uses SparseCopy.set_state except [fill.try_claim, fill.copy_batch]
   claim never uses SparseCopy.write_block except [fill.copy_batch]
 
+  // Nothing else unlocks a claimed block, or reads one that hasn't been checked.
+  claim never uses SparseCopy.unlock except [fill.try_claim, fill.copy_batch]
+  claim never uses SparseCopy.read except [Job.read, SparseCopy.verify]
+
   // Once a copy has been opened, it's only written by methods that keep to their own parts of it.
   claim never uses files except [
     files.read,
