@@ -31,7 +31,8 @@
   times in all. One that already has its blocks finishes with the old version.
 - No copy is begun while the source is known to be open for writing. The job that begins one first
   watches the source for 50 ms, or for 2.1 s if the system can't tell it that or has coarse times.
-- A copy that's damaged, or whose sync fails, is thrown away whole.
+- A copy that's damaged, or whose sync fails, is thrown away whole. The job keeps its claimed blocks
+  while it waits for the cache folder to do that.
 - A job that fails in the middle of copying counts as dead, as one that's killed does.
 - A job claims up to 4 MiB of blocks at a time, or one larger block.
 - The report is about the copy of the source's current version, so a new copy starts from zero. It

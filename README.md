@@ -49,29 +49,51 @@ group-writable setgid folder and `umask 002`.
 
 ## How sure it is
 
+The proofs are about what one job does, whatever the system answers. That the kernel's locks, syncs
+and timestamps keep their promises is assumed.
+
 **Proved**
-- Taking letters out of a region's bytes drops the line breaks and nothing else, gives as many as
-  were asked for, and refuses the bytes only if they aren't laid out as the index says. Wrapping
-  them for output adds only line breaks.
-- The blocks chosen for some stretches of the file hold all of their bytes, and each holds at least
-  one.
-- A block is marked ready only after the bytes read from that part of the source were written to
-  it, the source was checked for a change, and a sync succeeded.
-- A job fetches only blocks that it locked and then found not to be ready, and it unlocks a block
-  that it has fetched only after marking it.
-- A job opens only a copy that's stamped with its own version of the source. It prints nothing until
-  it has gathered its blocks, and fetches nothing after that.
+- *Regions.* A region that's accepted has the sequence and the positions that its title spells out.
+  `NAME:FIRST-LAST` in plain digits, unless that's itself a name, is accepted just when the sequence
+  has those positions.
+- *Output.* A `get` that succeeds prints a record for each region asked for, in order, and nothing
+  else. Each has the letter that the index puts at each of its positions, once and in order, wrapped
+  at the chosen width, however long it is. This is in terms of the bytes read from the copy, and
+  supposes that they don't change meanwhile. Printing only refuses a region whose bytes aren't laid
+  out as the index says.
+- *The copy's file.* For every size of source and of block, the header's page, the tally, and all
+  the states, checksums and blocks are inside the file, and no two overlap. Writing a state, a block,
+  its checksum or the tally touches nothing else, and each byte of a block is read from where it's
+  written. A block's lock is exclusive, and is on its own state.
+- *Fetching.* To fill some stretches of the file, a job goes after the blocks that hold their bytes,
+  and no others. It claims and fetches only blocks that it locked and then found not to be ready,
+  and it unlocks a block that it has fetched only after marking it.
+- *Marking.* A block is marked ready only after the bytes read from that part of the source were
+  written to it, the source was confirmed, and a sync succeeded.
+- *Reading.* A job takes letters only from blocks that it found or marked ready, then synced, and
+  then compared with their checksums. It prints nothing until it has gathered its blocks, and fetches
+  nothing after that.
+- *Versions.* Confirming the source opens its path afresh, and succeeds only if that file has the
+  size, inode, mtime and ctime that the job began with. A job uses only a copy that's stamped with
+  those. It begins one only after it has paused, and then seen no writer and confirmed the source.
+- *Waiting.* A job holds no block while it waits for other jobs' blocks or for the tally, or when it
+  has gathered its own and goes on to print. One that fails keeps its blocks until it closes the
+  copy, and may wait for the folder meanwhile, to throw a bad copy away. The folder's holder never
+  asks for a block.
 
 **Checked on every run**
-- Each block of an answer matches its checksum.
+- Each block of an answer matches its checksum, before the printing begins.
+- A job has gathered each block that it reads.
 - Each sequence's header, first lines and end, and every line break in a region, are where the index
   says.
 
 **Only tested**
-- The whole path from a command to its output, including reading the index and the regions, and
-  where things are in the copy's file.
-- That the locks keep jobs apart, so that no block is copied twice, and that a dead job's blocks are
-  recovered. This uses real processes, and simulated kills, power cuts and failing disks.
-- Noticing that the source has changed, with a change at each of a job's file operations in turn.
-  It hasn't been tried on a network file system.
-- The report and the index command.
+- That those steps add up across jobs: the copy's bytes are the source's, the locks keep jobs apart,
+  no block is copied twice, and a dead or failed job's blocks are recovered. This uses real
+  processes, and simulated kills, power cuts and failing disks.
+- Reading the command line and the index, and the check of the index against the source.
+- Making a new copy, reading its header back, and that the header fits in its page.
+- That a change to the source shows in its stamp, and how long a job pauses to be sure of that. The
+  source is changed, and the cache emptied, at each of a job's file operations in turn. It hasn't
+  been tried on a network file system.
+- What the report and the index command print. The compiler checks that they write to no file.
