@@ -118,6 +118,22 @@ test "an index of another version of the source is refused" with scenarios {
   })
 }
 
+test "an old index is refused if long lines have been wrapped anew" with scenarios {
+  sequences: List<(Text, Text)> = [("a", genomes.letters(1, 9000))]
+  with_genome(Genome { sequences, width: 2000 }, () => {
+    write_file("ref.fa", Genome { sequences, width: 2048 }.files().0)
+    expect run_get("a:2001-2020") == refused(1, "the index doesn't match the source at a")
+  })
+}
+
+test "an old index is refused if its sequence has been split in two" with scenarios {
+  a = genomes.letters(1, 9000)
+  with_genome(Genome { sequences: [("a", a)] }, () => {
+    write_file("ref.fa", Genome { sequences: [("a", a[..3011]), ("b", a[3023..])] }.files().0)
+    expect run_get("a:5011-5020") == refused(1, "the index doesn't match the source at a")
+  })
+}
+
 test "a short line deep in a region is found before anything is printed" with scenarios {
   with_genome(sample(), () => {
     var bytes = sample().files().0.into_bytes()
