@@ -4,9 +4,10 @@
 - **Which index?** SPEC.md doesn't say. It's taken to be the usual `.fai` file of an uncompressed
   FASTA file, as `samtools faidx` writes it.
 - **Should an index that's older than the source be refused?** It isn't, since downloads and copies
-  often leave a good one older. It's checked against the source's bytes instead. An old index could
-  still pass if a sequence began, ended and broke its lines at the same offsets, but had other
-  records or uneven lines hidden in between.
+  often leave a good one older. It's checked against the source's bytes instead. An old index still
+  passes, and gives wrong letters, if the sequence's ends and the line breaks around the region are
+  at the same offsets, but other records or uneven lines are hidden in between. Ruling that out
+  means refusing older indexes, or fetching each sequence from its start.
 - **What counts as a change to the source?** A new size, inode, mtime or ctime, since comparing
   contents would mean reading all of it. So a `chmod` starts a new copy, and a change is missed if
   the file system doesn't report it.
@@ -26,7 +27,8 @@
 ## Other rules
 - If any region is bad, nothing is printed. One that goes past its sequence's end is refused.
 - A region that is both a sequence's name and a part of another sequence is refused as ambiguous.
-- A job also needs the blocks at the start and the end of each sequence, to check the index.
+- To check the index, a job also needs the blocks at the start and the end of each sequence, and
+  those with the line break on each side of each region.
 - A job that finds the source changed, or the copy damaged or removed, starts over. It tries three
   times in all. One that already has its blocks finishes with the old version.
 - No copy is begun while the source is known to be open for writing. The job that begins one first

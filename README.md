@@ -84,8 +84,8 @@ and timestamps keep their promises is assumed.
 **Checked on every run**
 - Each block of an answer matches its checksum, before the printing begins.
 - A job has gathered each block that it reads.
-- Each sequence's header, first lines and end, and every line break in a region, are where the index
-  says.
+- Each sequence's header, first 1,024 letters and end are where the index says. So is every line
+  break in a region, and the nearest one on each side of it.
 
 **Only tested**
 - That those steps add up across jobs: the copy's bytes are the source's, the locks keep jobs apart,

@@ -13,6 +13,9 @@ const piece_bytes = 1 << 20
 // that the index says.
 const head_letters = 1024
 
+// A line that's longer than this may be a whole chromosome, so it isn't fetched just to check it.
+const longest_checked_line = 1024
+
 // How far to look for a header at first. The search goes on if that isn't enough.
 const margin_bytes = 256
 
@@ -31,13 +34,15 @@ pub fn check<E>(wanted: [Region], file_size: Size, read_bytes: fn(Span) -> List<
     check_layout(sequence, head_of(sequence), read_bytes)
   }
 
-  for region in wanted { check_layout(region.sequence, region.span(), read_bytes) }
+  for region in wanted {
+    for span in lines_of(region) { check_layout(region.sequence, span, read_bytes) }
+  }
 }
 
 // Returns the bytes that `check` and `write` will read, so that they can all be fetched together.
 // `check` only reads more if it meets a very long header, or a long run of blank lines.
 pub fn needed_spans(wanted: [Region], file_size: Size) -> List<Span> {
-  var spans = wanted.map(region => region.span())
+  var spans = wanted.flat_map(lines_of)
   for _, sequence in sequences_of(wanted, file_size) {
     spans.push(before_start(sequence, margin_bytes))
     spans.push(head_of(sequence))
@@ -59,6 +64,19 @@ fn sequences_of(wanted: [Region], file_size: Size) -> Map<Text, Sequence> {
 }
 
 fn head_of(sequence: Sequence) -> Span { sequence.span_of(0, min(sequence.length, head_letters)) }
+
+// Returns the region with the rest of its lines, and the line break on each side of those. One that
+// has no break in it would otherwise pass, wherever the file's lines really are.
+fn lines_of(region: Region) -> List<Span> {
+  sequence = region.sequence
+  width = sequence.line_letters
+
+  // These take in the last letter of the line before, and the first of the line after.
+  from = max(region.from / width * width - 1, 0)
+  to = min(region.to.round_up(width) + 1, sequence.length)
+  if min(width, sequence.length) <= longest_checked_line { return [sequence.span_of(from, to)] }
+  [sequence.span_of(from, from + 2), region.span(), sequence.span_of(to - 2, to)]
+}
 
 fn before_start(sequence: Sequence, size: Int) -> Span {
   Span { from: max(sequence.offset - size, 0), to: sequence.offset }

@@ -45,3 +45,10 @@ test "an old index gives no letter from a record whose lines are out of step wit
     expect_right_or_refused(older, newer)
   }
 }
+
+test "a short region needs few bytes, however long its lines are" {
+  width = each(60, 1024, 1025, 1_000_000, 200_000_000)
+  sequence = index.parse("a\t200000000\t3\t{width}\t{width + 1}").sequences["a"]
+  region = Region { title: "a", sequence, from: 1_500_000, to: 1_500_010 }
+  expect needed_spans([region], 1 << 30).sum(span => span.size()) < 4096
+}
