@@ -86,3 +86,11 @@ test "a job that has copied several batches holds none of them while it waits" {
     },
   )
 }
+
+test "a letter that's damaged after its block was verified isn't returned" {
+  var job = new_job()
+  job.fill([everything])
+  file = io.open_to_write("cache/{io.list_names("cache")[0]}")
+  file.write_at(file.size() - 1, "N")
+  expect job.read(Span { from: everything.to - 2, to: everything.to }) fails sparse.Damaged {}
+}
