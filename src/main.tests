@@ -317,6 +317,32 @@ test "a copy that has been damaged is replaced, and never gives a wrong letter" 
   })
 }
 
+test "whenever a block is damaged, no wrong letter is printed" with scenarios {
+  set_time_limit(120s)
+  with_genome(sample(), () => {
+    expected = sample().record("chr1", 1, 18_000)
+    (at, byte) = each((100, "X"), (9000, "X"), (9000, "\n"))
+    operation = each(1..=150)
+    (paused, other) = sim.pause_at_file_operation(
+      operation,
+      longest_pause,
+      () => run_get("chr1:1-18000"),
+      _ => if copy_name() is some(name) {
+        as_other_program(() => io.open_to_write(system.any_path(name)).write_at(16_384 + at, byte))
+      },
+    )
+
+    if operation == 150 { expect other is none }  // So no operation was left out.
+    if paused.exit_code == 0 {
+      expect paused.stdout == expected
+    } else {
+      expect paused == refused(3, "the local copy is damaged")  // It was too late to start over.
+    }
+
+    expect run_get("chr1:1-18000").stdout == expected
+  })
+}
+
 test "a header that's damaged but still reads never gives a wrong letter" with scenarios {
   with_genome(sample(), () => {
     expect run_get("chr2").exit_code == 0
