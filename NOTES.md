@@ -31,6 +31,8 @@
   those with the line break on each side of each region.
 - A job that finds the source changed, or the copy damaged or removed, starts over. It tries three
   times in all. One that already has its blocks finishes with the old version.
+- A job that finds damage once it has begun to print stops there, with exit code 3. The next job that
+  needs that block replaces the copy.
 - No copy is begun while the source is known to be open for writing. The job that begins one first
   watches the source for 50 ms, or for 2.1 s if the system can't tell it that or has coarse times.
 - A copy that's damaged, or whose sync fails, is thrown away whole. The job keeps its claimed blocks

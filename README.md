@@ -82,7 +82,8 @@ and timestamps keep their promises is assumed.
   asks for a block.
 
 **Checked on every run**
-- Each block of an answer matches its checksum, before the printing begins.
+- Each block of an answer matches its checksum before the printing begins, and each page of it has
+  the same checksum whenever it's read again.
 - A job has gathered each block that it reads.
 - Each sequence's header, first 1,024 letters and end are where the index says. So is every line
   break in a region, and the nearest one on each side of it.

@@ -1,7 +1,9 @@
 // One job's part in filling the shared copy. It copies the missing blocks that it needs, skips
 // those that other jobs are copying, and comes back to them when there's nothing else to do.
+import crc
 import io
 import tasks
+import ./blocks { page_bytes }
 import ./fasta { Span }
 import ./source { Source }
 import ./sparse { SparseCopy, holds_no_block }
@@ -24,19 +26,20 @@ data Claim { block: Size, was_abandoned: Bool }
 type Turn = ready | busy | claimed(Claim)
 
 // `checked` has the blocks that this job has found to be ready and intact, and `copied` has those
-// of them that it fetched itself.
+// of them that it fetched itself. `checked` keeps a checksum of each of their pages, so that a
+// short read can notice later damage without reading its whole block.
 pub type Job {
   pub readonly origin: Source,
   pub readonly local: SparseCopy,
   patience: Duration,
-  checked: Set<Size> = Set(),
+  checked: Map<Size, List<u32>> = Map(),
   copied: Set<Size> = Set(),
 }
   // A job's copy is always of its own version of the source.
   claim @origin.stamp == @local.stamp
   // A block only counts as checked once it's verified, even in a method that goes on to fail.
   claim every method {
-    every block in @checked {
+    every block, _ in @checked {
       (old @checked).has(block) or SparseCopy.verify(_, block) returned _
     }
   }
@@ -99,16 +102,25 @@ pub fn Job.fill(edit self, spans: [Span]) {
   // anyone fetch a block that has been in an answer.
   @local.sync()
   for position, block in needed {
-    invariant @checked.has_all(old @checked)
+    invariant every earlier, _ in old @checked { @checked.has(earlier) }
     invariant every done in needed[..position] { @checked.has(done) }
 
-    @local.verify(block)
-    @checked.add(block)
+    @checked[block] = @local.verify(block).chunks(page_bytes).map(page => crc.crc32c(0, page))
   }
 }
 
-// Returns bytes that an earlier `fill` has covered. It doesn't touch the source.
+// Returns bytes that an earlier `fill` has covered, if they're still as it found them. It doesn't
+// touch the source.
 pub fn Job.read(self, span: Span) -> List<u8> {
+  require span.to <= @local.grid.file_size
+
+  if span.from == span.to { return [] }
+  from = span.from - span.from % page_bytes
+  pages = @read_pages(Span { from, to: min(span.to.round_up(page_bytes), @local.grid.file_size) })
+  copy pages[span.from - from..span.to - from]
+}
+
+fn Job.read_pages(self, span: Span) -> List<u8> {
   claim before SparseCopy.read(_, asked) { @has_checked(asked) }
 
   (first, end) = @local.grid.blocks_of(span)
@@ -116,7 +128,18 @@ pub fn Job.read(self, span: Span) -> List<u8> {
     if not @checked.has(block) { panic("a block is filled before it's read") }
   }
 
-  @local.read(span)
+  pages = @local.read(span)
+  for at in 0..pages.size by page_bytes {
+    page = pages[at..].first_items(page_bytes)
+    if crc.crc32c(0, page) != @page_checksum(span.from + at) { fail sparse.Damaged {} }
+  }
+
+  pages
+}
+
+fn Job.page_checksum(self, at: Size) -> u32 {
+  block_size = @local.grid.block_size
+  @checked[at / block_size][at % block_size / page_bytes]
 }
 
 pub fn Job.fill_and_read(edit self, span: Span) -> List<u8> {
@@ -128,7 +151,8 @@ pub fn Job.fill_and_read(edit self, span: Span) -> List<u8> {
 
 // The size of the blocks that this job needed and didn't have to copy.
 pub fn Job.reused_bytes(self) -> Size {
-  @checked.difference(@copied).keys().sum(block => @local.grid.span_of(block).size())
+  reused = @checked.keys().filter(block => not @copied.has(block))
+  reused.sum(block => @local.grid.span_of(block).size())
 }
 
 // Returns once all of the blocks are ready.

@@ -56,7 +56,7 @@ pub fn print_regions(request: Request) {
 
   // Nothing else unlocks a claimed block, or reads one that hasn't been checked.
   claim never uses SparseCopy.unlock except [fill.try_claim, fill.copy_batch]
-  claim never uses SparseCopy.read except [Job.read, SparseCopy.verify]
+  claim never uses SparseCopy.read except [Job.read_pages, SparseCopy.verify]
 
   // Once a copy has been opened, it's only written by methods that keep to their own parts of it.
   claim never uses files except [

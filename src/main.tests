@@ -236,7 +236,7 @@ fn compare_with_source(name: Str) -> List<Int> {
     if not local.state(block).is_ready { continue }
     span = local.grid.span_of(block)
     expect local.read(span) == original[span.from..span.to]
-    local.verify(block)
+    expect local.verify(block) == original[span.from..span.to]
     ready.push(block)
   }
 

@@ -258,17 +258,17 @@ pub fn SparseCopy.sync(self) {
   }
 }
 
-// Fails unless a ready block still holds what was copied into it.
-pub fn SparseCopy.verify(self, block: Size) {
+// Returns a ready block's bytes, and fails unless they're still what was copied into it.
+pub fn SparseCopy.verify(self, block: Size) -> List<u8> {
   claim if succeeds {
-    any io.File.read_exact(_, _, _) returned some(contents) {
-      @has_read(:block(block), contents)
-        and @has_read(:checksum(block), crc.crc32c(0, contents).le_bytes())
-    }
+    @has_read(:block(block), result)
+      and @has_read(:checksum(block), crc.crc32c(0, result).le_bytes())
   }
 
   saved = @read_at(@checksums_at() + checksum_bytes * block, checksum_bytes)
-  if saved.le32(0) != crc.crc32c(0, @read(@grid.span_of(block))) { fail Damaged {} }
+  contents = @read(@grid.span_of(block))
+  if saved.le32(0) != crc.crc32c(0, contents) { fail Damaged {} }
+  contents
 }
 
 // Returns the bytes at these offsets of the source. Their blocks have to be ready.

@@ -26,7 +26,7 @@ test "one job sees what another has written" {
 
   reader = reopen()
   expect reader.state(0) == :missing and reader.state(1) == :ready
-  reader.verify(1)
+  expect reader.verify(1) == "ACG".bytes
   expect reader.read(Span { from: 4097, to: 4099 }) == "CG".bytes
 }
 
