@@ -1,5 +1,6 @@
 import file_details
 import system { FakeDisk }
+import tasks
 
 with Fs, Disk, FileInfo, FileControl = FakeDisk.new()
 
@@ -54,4 +55,16 @@ test "discarding a copy that has been replaced leaves the new one" {
   open_copy("ref").set_state(0, :ready)
   discard("cache", Source.open("ref"), bad)
   expect open_copy("ref").state(0) == :ready
+}
+
+test "a job that's watching its source doesn't hold up the copy of another" {
+  io.save("slow", "one")
+  io.save("ref", "two")
+  _ = tasks.all(
+    () => open_copy("slow").stamp,
+    () => {
+      _ = tasks.sleep(20ms)
+      expect open("cache", Source.open("ref"), 4096, 10ms).state(0) == :missing
+    },
+  )
 }
