@@ -1,5 +1,6 @@
 // The cache folder, which has one sparse copy of each source. Jobs lock the folder only to replace
 // a copy, so those that find a good one never wait for each other here.
+import file_details
 import io
 import xxh
 import ./blocks { BlockSize }
@@ -33,6 +34,11 @@ pub fn open(
 
   // Whoever holds the folder never asks for a block, and so never waits for one.
   claim never uses Disk.lock
+
+  // Nor does it pause or look at the source, so a slow source holds up no other job here.
+  claim before Tasks.sleep(_, _) { io.lock never called }
+  claim before file_details.open_regular_file(_) { io.lock never called }
+  claim before io.is_open_for_writing(_) { io.lock never called }
 
   path = copy_path(folder, origin)
   local = find(path, origin.stamp) else find_or_make(folder, path, origin, block_size, patience)
@@ -72,6 +78,7 @@ pub fn open_to_read(folder: Path, origin: Source) -> SparseCopy? {
 // Removes a copy that can't be trusted, unless another job has already replaced it.
 pub fn discard(folder: Path, origin: Source, local: SparseCopy, patience: Duration = forever) {
   claim never uses Disk.lock
+  claim Tasks.sleep never called and file_details.open_regular_file never called
 
   path = copy_path(folder, origin)
   _turn = lock(folder, patience)
