@@ -20,7 +20,7 @@
 3. A block that's ready is never fetched again for that copy, and two jobs never fetch the same
    block at once.
 4. If the source changes, no answer mixes old and new blocks.
-5. A job that dies never leaves the others stuck, and one that's slow at fetching only holds up the
+5. A job that dies never leaves the others stuck, and one whose source is slow only holds up the
    blocks that it has claimed.
 6. My job fetches only the blocks that it needs, and never changes the source.
 
@@ -33,7 +33,7 @@
   times in all. One that already has its blocks finishes with the old version.
 - A job that finds damage once it has begun to print stops there, with exit code 3. The next job that
   needs that block replaces the copy.
-- No copy is begun while the source is known to be open for writing. The job that begins one first
+- No copy is begun while the source is known to be open for writing. A job that finds none first
   watches the source for 50 ms, or for 2.1 s if the system can't tell it that or has coarse times.
 - A copy that's damaged, or whose sync fails, is thrown away whole. The job keeps its claimed blocks
   while it waits for the cache folder to do that.

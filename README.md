@@ -79,7 +79,7 @@ and timestamps keep their promises is assumed.
 - *Waiting.* A job holds no block while it waits for other jobs' blocks or for the tally, or when it
   has gathered its own and goes on to print. One that fails keeps its blocks until it closes the
   copy, and may wait for the folder meanwhile, to throw a bad copy away. The folder's holder never
-  asks for a block.
+  asks for a block, and never pauses for a source, opens one or fetches from one.
 
 **Checked on every run**
 - Each block of an answer matches its checksum before the printing begins, and each page of it has

@@ -41,7 +41,7 @@ pub fn open(
   claim before io.is_open_for_writing(_) { io.lock never called }
 
   path = copy_path(folder, origin)
-  local = find(path, origin.stamp) else find_or_make(folder, path, origin, block_size, patience)
+  local = find_or_make(folder, path, origin, block_size, patience)
 
   // The job that made the copy may have died before its name was on the disk.
   io.sync_parent(path)
@@ -55,17 +55,28 @@ fn find_or_make(
   block_size: BlockSize,
   patience: Duration,
 ) -> SparseCopy {
+  var outdated: Stamp? = none
+  if find(path) is some(found) {
+    if found.stamp == origin.stamp { return found }
+    outdated = found.stamp
+  }
+
+  origin.settle()
   io.make_folders(folder)
   _turn = lock(folder, patience)
-  if find(path, origin.stamp) is some(local) { return local }
+  if find(path) is some(found) {
+    if found.stamp == origin.stamp { return found }
 
-  // This also stops a job that has been held up from throwing away a newer version's copy.
-  origin.settle()
+    // This copy may have been begun after the source settled, and so be of a newer version.
+    if found.stamp != outdated { fail source.Changed {} }
+  }
+
   renew(folder, path, origin.stamp, block_size) catch io.Error { reason: :missing, .. } {
     fail sparse.Removed {}  // Someone has emptied the cache, draft and all.
   }
 
-  find(path, origin.stamp) else fail sparse.Damaged {}
+  if find(path) is some(made) and made.stamp == origin.stamp { return made }
+  fail sparse.Damaged {}
 }
 
 // Returns the copy of this version of the source, if there is one, and changes nothing.
@@ -89,13 +100,13 @@ fn lock(folder: Path, patience: Duration) -> io.Lock {
   io.lock("{folder}/", patience) catch io.Error { reason: :busy, .. } { fail Busy {} }
 }
 
-fn find(path: Path, stamp: Stamp) -> SparseCopy? {
+// Returns the copy that's there, whichever version it's of.
+fn find(path: Path) -> SparseCopy? {
   file = io.open_to_write(path, create: false) catch io.Error { reason: :missing, .. } {
     return none
   }
 
-  local = SparseCopy.open(file) catch sparse.Damaged(_) { return none }
-  if local.stamp == stamp { local } else { none }
+  SparseCopy.open(file) catch sparse.Damaged(_) { return none }
 }
 
 // A copy is never reused for another version. Jobs that have the old file open keep reading the old

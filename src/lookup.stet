@@ -139,12 +139,18 @@ fn gather_blocks(edit job: Job, wanted: [Region]) {
   claim before SparseCopy.count_job(_, _) { sparse.holds_no_block() }
   claim if succeeds { sparse.holds_no_block() }
 
-  file_size = job.local.grid.file_size
-  job.fill(answer.needed_spans(wanted, file_size))
-  answer.check(wanted, file_size, span => job.fill_and_read(span))
+  job.fill(answer.needed_spans(wanted, job.local.grid.file_size))
+  check_index(edit job, wanted)
 
   // The letters matter more than the report does.
   job.local.count_job(job.reused_bytes()) catch io.Error(cause) {
     Log.line("fillref: this job won't be in the report: {cause}")
   }
+}
+
+fn check_index(edit job: Job, wanted: [Region]) {
+  claim if succeeds { sparse.holds_no_block() }
+
+  file_size = job.local.grid.file_size
+  answer.check(wanted, file_size, span => job.fill_and_read(span))
 }

@@ -198,6 +198,31 @@ test "whenever the source changes, an answer is all old or all new" with scenari
   })
 }
 
+test "wherever a job is held up, it leaves a newer version's copy alone" with scenarios {
+  set_time_limit(120s)
+  with_genome(sample(1), () => {
+    if each(false, true) {
+      expect run_get("chr1:1-1").exit_code == 0
+      install(sample(2))
+    }
+
+    operation = each(1..=150)
+    (paused, other) = sim.pause_at_file_operation(
+      operation,
+      longest_pause,
+      () => run_get("chr1:1-1"),
+      _ => {
+        install(sample(3))
+        expect run_get("chr2").exit_code == 0
+      },
+    )
+
+    if operation == 150 { expect other is none }  // So no operation was left out.
+    expect paused.exit_code == 0
+    if other is not none { expect ready_blocks().ends_with([4, 5, 6, 7]) }
+  })
+}
+
 test "a source and its index that are replaced together are never mixed" with scenarios {
   set_time_limit(120s)
   newer = Genome { sequences: [("chr0", "ACGT")] + sample(2).sequences, width: 70 }
