@@ -542,6 +542,34 @@ test "a job that's stuck on the tally only keeps others out of the report" with 
   })
 }
 
+// Runs `scene` while another program has locked this byte of the copy.
+fn with_byte_locked(at: Int, scene: fn()) {
+  name = copy_name() else panic("no copy")
+  as_other_program(() => {
+    file = io.open_to_write(system.any_path(name))
+    expect Disk.lock(file.handle, at, 1, :exclusive) is :done
+    scene()
+    file.close()
+  })
+}
+
+test "a stuck tally holds a job up no longer than --wait" with scenarios {
+  with_genome(sample(), () => {
+    expect run_get("chr2").exit_code == 0
+    with_byte_locked(4096, () => {
+      job = start_command(get_command("chr1:1-9 --wait 1s"))
+      expect job.wait_for_exit(2s) == 0 and job.stdout() == sample().record("chr1", 1, 9)
+    })
+  })
+}
+
+test "a report that's held up by a stuck tally is worth trying again" with scenarios {
+  with_genome(sample(), () => {
+    expect run_get("chr2").exit_code == 0
+    with_byte_locked(4096, () => { expect run_report().exit_code == 4 })
+  })
+}
+
 test "a job whose sync failed keeps its blocks until it has thrown the copy away" with scenarios {
   with_genome(sample(), () => {
     expect run_get("chr2").exit_code == 0
