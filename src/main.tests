@@ -563,6 +563,30 @@ test "a stuck tally holds a job up no longer than --wait" with scenarios {
   })
 }
 
+test "whichever lock is held, a job waits for as long as --wait says" with scenarios {
+  with_genome(sample(), () => {
+    // Folder, tally, block.
+    (lock_at, exit_code) = each((none, 4), (some(4096), 0), (some(8192), 4))
+    patience = each(0s, 1s, 7s)
+    if lock_at is some(at) {
+      expect run_get("chr2").exit_code == 0
+      with_byte_locked(at, () => expect_to_wait(patience, exit_code))
+    } else {
+      as_other_program(() => {
+        io.make_folders("cache")
+        _lock = io.lock("cache/")
+        expect_to_wait(patience, exit_code)
+      })
+    }
+  })
+}
+
+fn expect_to_wait(patience: Duration, exit_code: Int) {
+  started = Clock.monotonic()
+  expect run_get("chr1:1-9 --wait {patience}").exit_code == exit_code
+  expect patience <= Clock.monotonic() - started < patience + 500ms
+}
+
 test "a report that's held up by a stuck tally is worth trying again" with scenarios {
   with_genome(sample(), () => {
     expect run_get("chr2").exit_code == 0
