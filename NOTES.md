@@ -41,5 +41,5 @@
 - A job claims up to 4 MiB of blocks at a time, or one larger block.
 - The report is about the copy of the source's current version, so a new copy starts from zero. It
   lists only sequences that have letters in the copy.
-- A job is counted just before it prints. If it can't be, it warns and answers anyway. A power cut
-  may lose the last jobs' counts.
+- A job is counted just before it prints. If it can't be within 10 s, or a shorter `--wait`, it warns
+  and answers anyway. A power cut may lose the last jobs' counts.

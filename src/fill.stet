@@ -31,7 +31,7 @@ type Turn = ready | busy | claimed(Claim)
 pub type Job {
   pub readonly origin: Source,
   pub readonly local: SparseCopy,
-  patience: Duration,
+  pub readonly patience: Duration,
   checked: Map<Size, List<u32>> = Map(),
   copied: Set<Size> = Set(),
 }

@@ -136,14 +136,14 @@ fn gather(request: Request) -> Gathered {
 }
 
 fn gather_blocks(edit job: Job, wanted: [Region]) {
-  claim before SparseCopy.count_job(_, _) { sparse.holds_no_block() }
+  claim before SparseCopy.count_job(_, _, _) { sparse.holds_no_block() }
   claim if succeeds { sparse.holds_no_block() }
 
   job.fill(answer.needed_spans(wanted, job.local.grid.file_size))
   check_index(edit job, wanted)
 
   // The letters matter more than the report does.
-  job.local.count_job(job.reused_bytes()) catch io.Error(cause) {
+  job.local.count_job(job.reused_bytes(), job.patience) catch io.Error(cause) {
     Log.line("fillref: this job won't be in the report: {cause}")
   }
 }

@@ -117,7 +117,7 @@ fn main() -> u8 {
       sparse.Removed(_) => stop(:try_later, "the local copy keeps being removed")
       sparse.Damaged(_) => stop(:file_error, "the local copy is damaged")
       sparse.Unsaved(e) => stop(:file_error, "the local copy couldn't be saved: {e.cause}")
-      io.Error(e) => stop(:file_error, "{e}")
+      io.Error(e) => stop(if e.reason == :busy { :try_later } else { :file_error }, "{e}")
     }
   }
 

@@ -303,13 +303,13 @@ pub spec fn copy_reads_as(file: [u8]) -> Bool {
 pub data Tally { jobs: Size, reused_bytes: Size }
 
 pub fn SparseCopy.tally(self) -> Tally {
-  @lock_tally(:shared)
+  @lock_tally(:shared, forever)
   tally = @read_tally()
   @unlock_byte(tally_at)
   tally
 }
 
-pub fn SparseCopy.count_job(self, reused_bytes: Size) {
+pub fn SparseCopy.count_job(self, reused_bytes: Size, patience: Duration) {
   claim before io.File.write_at(_, at, written) {
     @is_place_of(:tally, at, written.size) and last Disk.lock(mode: :exclusive) returned :done
   }
@@ -321,7 +321,7 @@ pub fn SparseCopy.count_job(self, reused_bytes: Size) {
     mode == :unlock or Disk.lock(mode: :unlock) called
   }
 
-  @lock_tally(:exclusive)
+  @lock_tally(:exclusive, patience)
   @add_to_tally(reused_bytes) catch failure {
     @unlock_byte(tally_at)  // The job goes on to print, which may take a long time.
     fail failure
@@ -346,8 +346,8 @@ fn SparseCopy.read_tally(self) -> Tally {
 }
 
 // The lock is held for microseconds, so this only gives up on a job that has been suspended.
-fn SparseCopy.lock_tally(self, mode: system.Lock) {
-  deadline = Clock.monotonic() + 10s
+fn SparseCopy.lock_tally(self, mode: system.Lock, patience: Duration) {
+  deadline = Clock.monotonic() + min(patience, 10s)
   while not @try_lock_byte(tally_at, mode) {
     if Clock.monotonic() >= deadline or tasks.sleep(1ms) != :woke { fail @file.error(:busy) }
   }
