@@ -407,6 +407,18 @@ test "the cache's files can be deleted at any moment of a job" with scenarios {
   })
 }
 
+test "a job starts over if the cache folder is deleted while it waits for it" with scenarios {
+  with_genome(sample(), () => as_other_program(() => {
+    io.make_folders("cache")
+    lock = io.lock("cache/")
+    job = start_command(get_command("chr1:1-9"))
+    wait(1s)
+    io.remove("cache")
+    _ = take lock
+    expect job.wait_for_exit(1m) == 0 and job.stdout() == sample().record("chr1", 1, 9)
+  }))
+}
+
 // The report
 
 fn run_report() -> CommandResult { run_command("report ref.fa --cache cache") }
