@@ -388,8 +388,9 @@ test "a header that's damaged but still reads never gives a wrong letter" with s
   })
 }
 
-test "the cache's files can be deleted at any moment of a job" with scenarios {
+test "the cache's files, and its folder, can be deleted at any moment of a job" with scenarios {
   set_time_limit(120s)
+  removes_folder = each(false, true)
   with_genome(sample(), () => {
     if each(false, true) { expect run_get("chr2:1-1").exit_code == 0 }
     operation = each(1..=150)
@@ -399,10 +400,12 @@ test "the cache's files can be deleted at any moment of a job" with scenarios {
       () => run_get("chr1:1-18000"),
       _ => as_other_program(() => if io.exists("cache") {
         for name in io.list_names("cache") { io.remove("cache/{name}") }
+        if removes_folder { io.remove("cache") }
       }),
     )
 
     if operation == 150 { expect other is none }  // So no operation was left out.
+    expect paused.stderr is "" | "fillref: the copy was removed, so this job starts over\n"
     expect paused.exit_code == 0 and paused.stdout == sample().record("chr1", 1, 18_000)
   })
 }
