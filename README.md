@@ -43,8 +43,8 @@ A region is `NAME`, `NAME:FIRST` or `NAME:FIRST-LAST`. Positions count from 1 an
 It exits with 1 for a bad region or an index that doesn't fit the source, 2 for a bad command line,
 3 for a file that can't be read or written, and 4 if it's worth trying again later.
 
-A cache holds one copy of each source, and any of its files can be deleted at any time. When a source
-changes, the next job starts a new copy. For several users to share a cache, give them a
+A cache holds one copy of each source, and it or any of its files can be deleted at any time. When a
+source changes, the next job starts a new copy. For several users to share a cache, give them a
 group-writable setgid folder and `umask 002`.
 
 ## How sure it is

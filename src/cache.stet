@@ -44,7 +44,7 @@ pub fn open(
   local = find_or_make(folder, path, origin, block_size, patience)
 
   // The job that made the copy may have died before its name was on the disk.
-  io.sync_parent(path)
+  unless_removed(() => io.sync_parent(path))
   local
 }
 
@@ -63,7 +63,7 @@ fn find_or_make(
 
   origin.settle()
   io.make_folders(folder)
-  _turn = lock(folder, patience)
+  _turn = unless_removed(() => lock(folder, patience))
   if find(path) is some(found) {
     if found.stamp == origin.stamp { return found }
 
@@ -71,12 +71,15 @@ fn find_or_make(
     if found.stamp != outdated { fail source.Changed {} }
   }
 
-  renew(folder, path, origin.stamp, block_size) catch io.Error { reason: :missing, .. } {
-    fail sparse.Removed {}  // Someone has emptied the cache, draft and all.
-  }
+  unless_removed(() => renew(folder, path, origin.stamp, block_size))
+  made = SparseCopy.open(unless_removed(() => io.open_to_write(path, create: false)))
+  if made.stamp != origin.stamp { fail sparse.Removed {} }  // It's in a folder that was made anew.
+  made
+}
 
-  if find(path) is some(made) and made.stamp == origin.stamp { return made }
-  fail sparse.Damaged {}
+// Runs a step on names that were there a moment ago. If one is missing, the cache has been emptied.
+fn unless_removed<T>(step: fn() -> T fails io.Error | Busy) -> T {
+  step() catch io.Error { reason: :missing, .. } { fail sparse.Removed {} }
 }
 
 // Returns the copy of this version of the source, if there is one, and changes nothing.
