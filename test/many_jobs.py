@@ -86,10 +86,16 @@ def test_a_bad_line_in_a_late_piece_stops_all_output():
 
 
 def test_lost_output_fails_the_job():
-    for region in ["chr1:1-9", "chr1"]:
+    for arguments in [
+        command("wrapped", "chr1:1-9"),
+        command("wrapped", "chr1"),
+        [PROGRAM, "index", "ref.fa"],
+        [PROGRAM, "report", "ref.fa", "--cache", "wrapped"],
+        [PROGRAM, "report", "ref.fa", "--cache", "empty"],
+    ]:
         with open("/dev/full", "wb") as full:
-            done = subprocess.run(command("wrapped", region), stdout=full, stderr=subprocess.PIPE)
-        assert done.returncode == 3 and b"the disk is full" in done.stderr
+            done = subprocess.run(arguments, stdout=full, stderr=subprocess.PIPE)
+        assert done.returncode == 3 and b"the disk is full" in done.stderr, done
 
 
 def test_a_killed_job_is_recovered():
