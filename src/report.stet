@@ -16,7 +16,7 @@ pub fn print_report(source_path: Path, index_path: Path?, cache_folder: Path) {
 
   origin = Source.open(source_path)
   local = cache.open_to_read(cache_folder, origin) else {
-    Console.print("The cache has no copy of the source as it is now.")
+    io.with_stdout(add => add("The cache has no copy of the source as it is now.\n"))
     return
   }
 
