@@ -67,7 +67,8 @@ and timestamps keep their promises is assumed.
   written. A block's lock is exclusive, and is on its own state.
 - *Fetching.* To fill some stretches of the file, a job goes after the blocks that hold their bytes,
   and no others. It claims and fetches only blocks that it locked and then found not to be ready,
-  and it unlocks a block that it has fetched only after marking it.
+  and it never fetches a batch again without claiming its blocks again. It unlocks a block that it
+  has fetched only after marking it.
 - *Marking.* A block is marked ready only after the bytes read from that part of the source were
   written to it, the source was confirmed, and a sync succeeded.
 - *Reading.* A job takes letters only from blocks that it found or marked ready, then synced, and

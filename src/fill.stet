@@ -205,6 +205,13 @@ fn Job.copy_free_blocks(edit self, pending: [Size]) -> List<Size> {
     }
   }
 
+  // Nor has it fetched any of them since it claimed them.
+  claim before copy_batch(_, _, fetched) {
+    every item in fetched {
+      after copy_batch(_, _, _) returned _ { try_claim(_, item.block) returned :claimed(_) }
+    }
+  }
+
   var skipped = List<Size>(), batch = List<Claim>()
   for position, block in pending {
     invariant every done in pending[..position] {

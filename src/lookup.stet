@@ -51,6 +51,7 @@ pub fn print_regions(request: Request) {
 
   // These are the only ways to fetch a block or to mark one, so their claims cover the command.
   claim never uses Source.read except [fill.copy_batch]
+  claim never uses fill.copy_batch except [Job.copy_free_blocks]
   claim never uses SparseCopy.set_state except [fill.try_claim, fill.copy_batch]
   claim never uses SparseCopy.write_block except [fill.copy_batch]
 

@@ -73,6 +73,14 @@ fn read_titles(list: Path?) -> List<Text> {
 }
 
 fn get(source_path: Path, operands: [Text], options: Get) {
+  // The claims on `print_regions` cover all that the command prints or writes.
+  claim if succeeds {
+    lookup.print_regions.calls.size == 1 and lookup.print_regions never failed
+  }
+
+  claim never uses Stdout except [lookup.print_regions]
+  claim never uses files except [files.read, lookup.print_regions]
+
   var titles = copy operands
   if options.regions is some(list) {
     titles.append(read_titles(list.path()))
