@@ -10,7 +10,11 @@
   means refusing older indexes, or fetching each sequence from its start.
 - **What counts as a change to the source?** A new size, inode, mtime or ctime, since comparing
   contents would mean reading all of it. So a `chmod` starts a new copy, and a change is missed if
-  the file system doesn't report it.
+  the file system doesn't report it. tmpfs doesn't report a write through `mmap`, and an answer then
+  mixes old and new blocks. Replacing the source by a rename is safe there too.
+- **Should a copy be as private as its source?** It isn't: it gets the umask's permissions, so that
+  users can share a cache. A source that only its owner can read needs a private cache folder. The
+  other choice is to give the copy the source's group and permissions.
 - **What is "the copying avoided"?** It's taken to be the bytes of the blocks that a job needed and
   didn't have to copy, because another job had copied them.
 

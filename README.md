@@ -94,8 +94,11 @@ and timestamps keep their promises is assumed.
   no block is copied twice, and a dead or failed job's blocks are recovered. This uses real
   processes, and simulated kills, power cuts and failing disks.
 - Reading the command line and the index, and the check of the index against the source.
-- Making a new copy, reading its header back, and that the header fits in its page.
+- Which stretches of the file a `get` asks to have filled.
+- Making a new copy, reading its header back, and that the header fits in its page. That a job which
+  was held up leaves a newer version's copy alone.
+- That a page which is damaged during a job is noticed, and that `--wait` is kept.
 - That a change to the source shows in its stamp, and how long a job pauses to be sure of that. The
-  source is changed, and the cache emptied, at each of a job's file operations in turn. It hasn't
+  source is changed, and the cache deleted, at each of a job's file operations in turn. It hasn't
   been tried on a network file system.
 - What the report and the index command print. The compiler checks that they write to no file.
