@@ -632,3 +632,19 @@ test "a job whose sync failed keeps its blocks until it has thrown the copy away
     expect ready_blocks() == [0, 1, 2, 3, 4]
   })
 }
+
+test "no job builds on a copy whose sync failed, even if the folder was busy" with scenarios {
+  with_genome(sample(), () => {
+    expect run_get("chr2").exit_code == 0
+    as_other_program(() => {
+      _folder = io.lock("cache/")
+      set_disk_fault(:error_after(1))  // The first sync is the folder's.
+      expect run_get("chr1 --wait 1s").exit_code == 3
+      set_disk_fault(:ok)
+    })
+
+    expect run_get("chr1:1-18000") == printed(sample().record("chr1", 1, 18_000))
+    power_loss()
+    expect ready_blocks() == [0, 1, 2, 3, 4]
+  })
+}
