@@ -94,6 +94,9 @@ pub fn discard(folder: Path, origin: Source, local: SparseCopy, patience: Durati
   claim never uses Disk.lock
   claim Tasks.sleep never called and file_details.open_regular_file never called
 
+  // Whatever else fails, it tries to remove the copy unless it has seen that it's gone.
+  claim SparseCopy.is_at returned false or io.remove called
+
   path = copy_path(folder, origin)
   _turn = lock(folder, patience)
   if local.is_at(path) { io.remove(path) }

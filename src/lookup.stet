@@ -106,6 +106,9 @@ fn gather(request: Request) -> Gathered {
   // Printing waits for whoever reads it, so no block is locked by then.
   claim if succeeds { sparse.holds_no_block() }
 
+  // A job doesn't leave a copy that has lost its writes without trying to throw it away.
+  claim if fails sparse.Unsaved(_) { cache.discard called }
+
   // The index is read after the source is opened, and before that version is confirmed.
   claim before index.load(_, _) { Source.open returned _ }
   claim before cache.open(_, _, _, _) {
