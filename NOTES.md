@@ -39,8 +39,7 @@
   needs that block replaces the copy.
 - No copy is begun while the source is known to be open for writing. A job that finds none first
   watches the source for 50 ms, or for 2.1 s if the system can't tell it that or has coarse times.
-- A copy that's damaged, or whose sync fails, is thrown away whole. The job keeps its claimed blocks
-  while it waits for the cache folder to do that.
+- A copy that's damaged, or whose sync fails, is thrown away whole, at once.
 - A job that fails in the middle of copying counts as dead, as one that's killed does.
 - A job claims up to 4 MiB of blocks at a time, or one larger block.
 - The report is about the copy of the source's current version, so a new copy starts from zero. It

@@ -79,8 +79,8 @@ and timestamps keep their promises is assumed.
   those. It begins one only after it has paused, and then seen no writer and confirmed the source.
 - *Waiting.* A job holds no block while it waits for other jobs' blocks or for the tally, or when it
   has gathered its own and goes on to print. One that fails keeps its blocks until it closes the
-  copy, and may wait for the folder meanwhile, to throw a bad copy away. The folder's holder never
-  asks for a block, and never pauses for a source, opens one or fetches from one.
+  copy. If its sync failed it goes on to discard the copy, which takes no lock. The folder's holder
+  never asks for a block, and never pauses for a source, opens one or fetches from one.
 
 **Checked on every run**
 - Each block of an answer matches its checksum before the printing begins, and each page of it has
@@ -92,7 +92,8 @@ and timestamps keep their promises is assumed.
 **Only tested**
 - That those steps add up across jobs: the copy's bytes are the source's, the locks keep jobs apart,
   no block is copied twice, and a dead or failed job's blocks are recovered. This uses real
-  processes, and simulated kills, power cuts and failing disks.
+  processes, and simulated kills, power cuts and failing disks. The open questions in NOTES.md have
+  the known exceptions.
 - Reading the command line and the index, and the check of the index against the source.
 - Which stretches of the file a `get` asks to have filled.
 - Making a new copy, reading its header back, and that the header fits in its page. That a job which

@@ -1,5 +1,6 @@
 // The cache folder, which has one sparse copy of each source. Jobs lock the folder only to replace
 // a copy, so those that find a good one never wait for each other here.
+import backoff
 import file_details
 import io
 import xxh
@@ -89,17 +90,23 @@ pub fn open_to_read(folder: Path, origin: Source) -> SparseCopy? {
   if local.stamp == origin.stamp { local } else { none }
 }
 
-// Removes a copy that can't be trusted, unless another job has already replaced it.
-pub fn discard(folder: Path, origin: Source, local: SparseCopy, patience: Duration = forever) {
+// Removes a copy that can't be trusted, unless another job has already replaced it. It doesn't wait
+// for the folder, since a job that gave up or died there would leave the copy for others to build
+// on. At worst it removes one that has only just been begun, whose jobs then start over.
+pub fn discard(folder: Path, origin: Source, local: SparseCopy) {
   claim never uses Disk.lock
-  claim Tasks.sleep never called and file_details.open_regular_file never called
+  claim never uses io.lock
 
+  path = copy_path(folder, origin)
+  backoff.retry_any_failure(() => remove_copy(path, local))
+}
+
+fn remove_copy(path: Path, local: SparseCopy) {
   // Whatever else fails, it tries to remove the copy unless it has seen that it's gone.
   claim SparseCopy.is_at returned false or io.remove called
 
-  path = copy_path(folder, origin)
-  _turn = lock(folder, patience)
-  if local.is_at(path) { io.remove(path) }
+  may_be_there = local.is_at(path) catch io.Error(_) { true }
+  if may_be_there { io.remove(path) }
 }
 
 fn lock(folder: Path, patience: Duration) -> io.Lock {

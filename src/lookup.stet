@@ -126,9 +126,9 @@ fn gather(request: Request) -> Gathered {
   var job = Job.new(origin, local, request.patience)
   gather_blocks(edit job, wanted) catch failure {
     if failure is sparse.Damaged(_) | sparse.Unsaved(_) {
-      // The job keeps its blocks while it waits for the folder, or another could mark them ready in
-      // a file that has lost them. That can't deadlock, since the folder's holder needs no block.
-      cache.discard(request.cache_folder, job.origin, job.local, request.patience) catch cause {
+      // The job keeps its blocks until the copy is gone, or another could mark them ready in a file
+      // that has lost them.
+      cache.discard(request.cache_folder, job.origin, job.local) catch cause {
         Log.line("fillref: a bad copy may have been left in the cache: {cause}")
       }
     }

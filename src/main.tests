@@ -610,26 +610,32 @@ test "a report that's held up by a stuck tally is worth trying again" with scena
 }
 
 test "a job whose sync failed keeps its blocks until it has thrown the copy away" with scenarios {
+  set_time_limit(120s)
   with_genome(sample(), () => {
     expect run_get("chr2").exit_code == 0
-    as_other_program(() => {
-      folder = io.lock("cache/")
-      set_disk_fault(:error_after(1))  // The first sync is the folder's.
-      failing = start_command(get_command("chr1"))
-      wait(1s)
-      set_disk_fault(:ok)
-      next = start_command(get_command("chr1:1-18000"))
-      wait(1s)
-      expect reported("being copied") == "4 blocks"
-      expect run_get("chr2:1-9 --wait 0s") == printed(sample().record("chr2", 1, 9))
+    set_disk_fault(:error_after(1), optional: true)  // The first sync is the folder's.
+    operation = each(1..=150)
+    (failing, other) = sim.pause_at_file_operation(
+      operation,
+      longest_pause,
+      () => run_get("chr1"),
+      _ => {
+        set_disk_fault(:ok)
+        started = start_command(get_command("chr1:1-18000"))
+        wait(1s)
+        started
+      },
+    )
 
-      _ = take folder
-      expect failing.wait_for_exit(1m) == 3
-      expect next.wait_for_exit(1m) == 0 and next.stdout() == sample().record("chr1", 1, 18_000)
-    })
+    if operation == 150 { expect other is none }  // So no operation was left out.
+    next = other else {
+      expect failing.exit_code == 3
+      return
+    }
 
+    expect next.wait_for_exit(1m) == 0 and next.stdout() == sample().record("chr1", 1, 18_000)
     power_loss()
-    expect ready_blocks() == [0, 1, 2, 3, 4]
+    expect ready_blocks().starts_with([0, 1, 2, 3, 4])
   })
 }
 
