@@ -1,6 +1,11 @@
 # Notes
 
 ## Open questions
+- **Should a dead job's blocks be recovered in place?** They are, which leaves one exception to
+  rule 2. If a job's sync fails, and it's killed before it removes the copy or can't remove it, the
+  next job sees only a dead job. It writes and syncs those blocks again, which on some disks doesn't
+  save them. Their checksums then catch the loss, and the copy is replaced. The other choice is a
+  new copy after every death, which would fetch ready blocks again.
 - **Which index?** SPEC.md doesn't say. It's taken to be the usual `.fai` file of an uncompressed
   FASTA file, as `samtools faidx` writes it.
 - **Should an index that's older than the source be refused?** It isn't, since downloads and copies
@@ -35,8 +40,8 @@
   those with the line break on each side of each region.
 - A job that finds the source changed, or the copy damaged or removed, starts over. It tries three
   times in all. One that already has its blocks finishes with the old version.
-- A job that finds damage once it has begun to print stops there, with exit code 3. The next job that
-  needs that block replaces the copy.
+- A job that finds damage once it has begun to print stops there, with exit code 3. The next job
+  that needs that block replaces the copy.
 - No copy is begun while the source is known to be open for writing. A job that finds none first
   watches the source for 50 ms, or for 2.1 s if the system can't tell it that or has coarse times.
 - A copy that's damaged, or whose sync fails, is thrown away whole, at once.
@@ -44,5 +49,5 @@
 - A job claims up to 4 MiB of blocks at a time, or one larger block.
 - The report is about the copy of the source's current version, so a new copy starts from zero. It
   lists only sequences that have letters in the copy.
-- A job is counted just before it prints. If it can't be within 10 s, or a shorter `--wait`, it warns
-  and answers anyway. A power cut may lose the last jobs' counts.
+- A job is counted just before it prints. If it can't be within 10 s, or a shorter `--wait`, it
+  warns and answers anyway. A power cut may lose the last jobs' counts.

@@ -272,7 +272,10 @@ test "whatever fails, a block that's marked ready is on the disk" with scenarios
   with_genome(sample(), () => {
     expected = sample().record("chr1", 1, 18_000)
     if each(false, true) { expect run_get("chr2:1-1").exit_code == 0 }
-    outcome = simulate(() => run_get("chr1:1-18000"))
+
+    // No job can tell a kill just after a failed sync from any other. The next two tests have both.
+    left_out = each(sim.FaultKind.error, :crash)
+    outcome = simulate(except: [left_out], () => run_get("chr1:1-18000"))
     if outcome.exit_code == 0 { expect outcome.stdout == expected }
     expect expected.starts_with(outcome.stdout)
 
@@ -283,6 +286,42 @@ test "whatever fails, a block that's marked ready is on the disk" with scenarios
     expect run_get("chr1:1-18000") == printed(expected)
     power_loss()
     expect ready_blocks().starts_with([0, 1, 2, 3, 4])
+  })
+}
+
+test "whatever fails together, every letter is right, before and after a power cut" with scenarios {
+  with_genome(sample(), () => {
+    expected = sample().record("chr1", 1, 18_000)
+    if each(false, true) { expect run_get("chr2:1-1").exit_code == 0 }
+    outcome = simulate(() => run_get("chr1:1-18000"))
+    if outcome.exit_code == 0 { expect outcome.stdout == expected }
+    expect expected.starts_with(outcome.stdout)
+
+    if each(false, true) { power_loss() }
+    ready = ready_blocks()
+    if outcome.exit_code == 0 { expect ready.starts_with([0, 1, 2, 3, 4]) }
+
+    expect run_get("chr1:1-18000") == printed(expected)
+    power_loss()
+    last = run_get("chr1:1-18000")
+    expect last.exit_code == 0 and last.stdout == expected
+  })
+}
+
+test "blocks that are lost to a failed sync, a kill and a power cut count as damage"
+    with scenarios {
+  with_genome(sample(), () => {
+    expected = sample().record("chr1", 1, 18_000)
+    expect run_get("chr2:1-1").exit_code == 0
+    faults = "error(Disk.sync_yielding, 2, failed(other)), crash(Fs.remove, 1), "
+      + "late_power_loss(after_failed_sync, 1)"
+    expect simulate(replay: faults, () => run_get("chr1:1-18000")).exit_code == 137
+    expect run_get("chr1:1-18000") == printed(expected)
+    power_loss()
+    expect run_get("chr1:1-18000") == CommandResult {
+      stdout: expected,
+      stderr: "fillref: the copy was damaged, so this job starts over\n",
+    }
   })
 }
 
