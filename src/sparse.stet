@@ -251,6 +251,9 @@ pub fn SparseCopy.write_block(self, block: Size, contents: [u8]) {
 pub fn SparseCopy.sync(self) {
   claim before io.File.sync(file) { identical(file, @file) }
   claim if succeeds { io.File.sync returned _ }
+  claim if fails {
+    fails Unsaved(_) or io.File.sync failed io.Error { reason: :missing, .. }
+  }
 
   @file.sync() catch cause {
     if cause.reason == :missing { fail Removed {} }
