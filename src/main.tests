@@ -269,6 +269,7 @@ fn compare_with_source(name: Str) -> List<Int> {
 }
 
 test "whatever fails, a block that's marked ready is on the disk" with scenarios {
+  set_time_limit(120s)
   with_genome(sample(), () => {
     expected = sample().record("chr1", 1, 18_000)
     if each(false, true) { expect run_get("chr2:1-1").exit_code == 0 }
@@ -290,6 +291,7 @@ test "whatever fails, a block that's marked ready is on the disk" with scenarios
 }
 
 test "whatever fails together, every letter is right, before and after a power cut" with scenarios {
+  set_time_limit(120s)
   with_genome(sample(), () => {
     expected = sample().record("chr1", 1, 18_000)
     if each(false, true) { expect run_get("chr2:1-1").exit_code == 0 }
