@@ -47,6 +47,20 @@ A cache holds one copy of each source, and it or any of its files can be deleted
 source changes, the next job starts a new copy. For several users to share a cache, give them a
 group-writable setgid folder and `umask 002`.
 
+## Limits
+
+- **A kill after a failed sync.** If a job's sync fails, and it's killed before it removes the copy
+  or can't remove it, the next job may mark blocks ready that aren't on the disk. If they're then
+  lost, their checksums catch it, and the whole copy is replaced.
+- **An old index that stays in step.** An old index passes the check, and gives wrong letters, if a
+  sequence's ends and the line breaks around what you ask for are at the same offsets, but other
+  records or uneven lines are hidden in between. Make a new index whenever the source changes.
+- **Changes that the file system doesn't report.** A change is only noticed by the source's size,
+  inode, mtime or ctime. A write through `mmap` on tmpfs changes none of them, and an answer can
+  then mix old and new blocks. Replacing the source by a rename is safe there too.
+- **A private source needs a private cache folder.** A copy gets the umask's permissions and not the
+  source's, so others who can enter the cache folder may be able to read it.
+
 ## How sure it is
 
 The proofs are about what one job does, whatever the system answers. That the kernel's locks, syncs
@@ -92,8 +106,8 @@ and timestamps keep their promises is assumed.
 **Only tested**
 - That those steps add up across jobs: the copy's bytes are the source's, the locks keep jobs apart,
   no block is copied twice, and a dead or failed job's blocks are recovered. This uses real
-  processes, and simulated kills, power cuts and failing disks. The open questions in NOTES.md have
-  the known exceptions.
+  processes, and simulated kills, power cuts and failing disks. The known exceptions are under
+  "Limits".
 - Reading the command line and the index, and the check of the index against the source.
 - Which stretches of the file a `get` asks to have filled.
 - Making a new copy, reading its header back, and that the header fits in its page. That a job which

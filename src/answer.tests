@@ -40,7 +40,7 @@ test "an old index gives no letter from a record whose lines are out of step wit
     newer = Genome { sequences: [("a", first), ("b", a[first.size + trimmed..])], width }
     known = index.parse(newer.files().1).sequences
 
-    // Lines that are in step can only be told apart by reading all that's before them (NOTES.md).
+    // Lines that are in step can only be told apart by reading all that's before them (README.md).
     if (known["b"].offset - known["a"].offset) % (width + 1) == 0 { continue }
     expect_right_or_refused(older, newer)
   }
