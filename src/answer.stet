@@ -7,7 +7,7 @@ import ./regions { Region }
 import ./sparse { copy_reads_as }
 
 // A region is read this much at a time, so that a whole chromosome needs little memory.
-const piece_bytes = 1 << 20
+const chunk_bytes = 1 << 20
 
 // How many letters at the start of a sequence are checked, to see that its lines have the length
 // that the index says.
@@ -123,12 +123,12 @@ fn has_end<E>(sequence: Sequence, file_size: Size, read_bytes: fn(Span) -> List<
 
 fn check_layout<E>(sequence: Sequence, span: Span, read_bytes: fn(Span) -> List<u8> fails E)
     fails E | StaleIndex {
-  for from in span.from..span.to by piece_bytes {
-    _ = letters_of(sequence, from, read_bytes(piece_of(span, from)))
+  for from in span.from..span.to by chunk_bytes {
+    _ = letters_of(sequence, from, read_bytes(chunk_of(span, from)))
   }
 }
 
-fn piece_of(span: Span, from: Size) -> Span { Span { from, to: min(from + piece_bytes, span.to) } }
+fn chunk_of(span: Span, from: Size) -> Span { Span { from, to: min(from + chunk_bytes, span.to) } }
 
 fn letters_of(sequence: Sequence, at: Size, bytes: [u8]) -> List<u8> {
   sequence.letters(at, bytes) else fail StaleIndex { name: sequence.name }
@@ -206,8 +206,8 @@ fn write_record(region: Region, width: Size, job: Job, edit out: Output) {
       }
     }
 
-    piece = piece_of(span, from)
-    letters = read_letters(sequence, piece, job)
+    chunk = chunk_of(span, from)
+    letters = read_letters(sequence, chunk, job)
     prove every file: List<u8> {
       record_up_to(position + letters.size, region, width, file)
         == record_up_to(position, region, width, file)
@@ -218,24 +218,24 @@ fn write_record(region: Region, width: Size, job: Job, edit out: Output) {
 
     proof columns_add_up(position - region.from, letters.size, width)
     out.add(wrap(letters, width, edit column))
-    from = piece.to
+    from = chunk.to
     spec position += letters.size
   }
 
   if column > 0 { out.add("\n") }
 }
 
-fn read_letters(sequence: Sequence, piece: Span, job: Job) -> List<u8> {
-  spec from = sequence.places_before(piece.from)
-  spec to = sequence.places_before(piece.to)
+fn read_letters(sequence: Sequence, chunk: Span, job: Job) -> List<u8> {
+  spec from = sequence.places_before(chunk.from)
+  spec to = sequence.places_before(chunk.to)
   claim if succeeds { result.size == to - from }
   claim every file: List<u8> {
     if succeeds and copy_reads_as(file) { result == sequence.letters_in(file, from, to) }
   } by {
-    fasta.unbroken_is_exact(sequence, file, piece.from, piece.to)
+    fasta.unbroken_is_exact(sequence, file, chunk.from, chunk.to)
   }
 
-  letters_of(sequence, piece.from, job.read(piece))
+  letters_of(sequence, chunk.from, job.read(chunk))
 }
 
 // Breaks letters into lines. `column` is how many letters the unfinished line has.

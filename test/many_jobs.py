@@ -73,7 +73,7 @@ def test_a_whole_chromosome_is_wrapped_like_the_source():
     assert printed == HEADER + wrap(old)
 
 
-def test_a_bad_line_in_a_late_piece_stops_all_output():
+def test_a_bad_line_in_a_late_chunk_stops_all_output():
     contents = bytearray(HEADER + wrap(old[:3_000_000]))
     contents[len(HEADER) + 61 * 49_000] = ord("\n")
     with open("uneven.fa", "wb") as source:
@@ -151,7 +151,7 @@ children = []
 try:
     test_each_block_is_copied_once()
     test_a_whole_chromosome_is_wrapped_like_the_source()
-    test_a_bad_line_in_a_late_piece_stops_all_output()
+    test_a_bad_line_in_a_late_chunk_stops_all_output()
     test_lost_output_fails_the_job()
     test_a_killed_job_is_recovered()
     test_a_terabyte_source_takes_little_room()
