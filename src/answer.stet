@@ -1,12 +1,12 @@
-// Checks regions against the file's bytes, and prints them as FASTA records.
+// Checks records against the file's bytes, and prints them as FASTA.
 import io
 import ./fasta { Sequence, Span }
 import ./fill { Job }
 import ./output { Output }
-import ./regions { Region }
+import ./records { Piece, Record, joined }
 import ./sparse { copy_reads_as }
 
-// A region is read this much at a time, so that a whole chromosome needs little memory.
+// A piece is read this much at a time, so that a whole chromosome needs little memory.
 const chunk_bytes = 1 << 20
 
 // How many letters at the start of a sequence are checked, to see that its lines have the length
@@ -22,9 +22,9 @@ const margin_bytes = 256
 // The file doesn't have this sequence where the index says.
 pub data StaleIndex { name: Text }
 
-// Fails unless the file, which has `file_size` bytes, agrees with the index about these regions. An
+// Fails unless the file, which has `file_size` bytes, agrees with the index about these records. An
 // index that's left over from another version would otherwise give the wrong letters.
-pub fn check<E>(wanted: [Region], file_size: Size, read_bytes: fn(Span) -> List<u8> fails E)
+pub fn check<E>(wanted: [Record], file_size: Size, read_bytes: fn(Span) -> List<u8> fails E)
     fails E | StaleIndex {
   for _, sequence in sequences_of(wanted, file_size) {
     if not has_header(sequence, read_bytes) or not has_end(sequence, file_size, read_bytes) {
@@ -34,15 +34,15 @@ pub fn check<E>(wanted: [Region], file_size: Size, read_bytes: fn(Span) -> List<
     check_layout(sequence, head_of(sequence), read_bytes)
   }
 
-  for region in wanted {
-    for span in lines_of(region) { check_layout(region.sequence, span, read_bytes) }
+  for record in wanted {
+    for span in spans_of(record) { check_layout(record.sequence, span, read_bytes) }
   }
 }
 
 // Returns the bytes that `check` and `write` will read, so that they can all be fetched together.
 // `check` only reads more if it meets a very long header, or a long run of blank lines.
-pub fn needed_spans(wanted: [Region], file_size: Size) -> List<Span> {
-  var spans = wanted.flat_map(lines_of)
+pub fn needed_spans(wanted: [Record], file_size: Size) -> List<Span> {
+  var spans = wanted.flat_map(spans_of)
   for _, sequence in sequences_of(wanted, file_size) {
     spans.push(before_start(sequence, margin_bytes))
     spans.push(head_of(sequence))
@@ -52,12 +52,12 @@ pub fn needed_spans(wanted: [Region], file_size: Size) -> List<Span> {
   spans
 }
 
-// Returns the sequences that the regions are in, once each. They all have to fit in the file.
-fn sequences_of(wanted: [Region], file_size: Size) -> Map<Text, Sequence> {
+// Returns the sequences that the records are in, once each. They all have to fit in the file.
+fn sequences_of(wanted: [Record], file_size: Size) -> Map<Text, Sequence> {
   var sequences = Map<Text, Sequence>()
-  for region in wanted {
-    if region.sequence.end() > file_size { fail StaleIndex { name: region.sequence.name } }
-    sequences[region.sequence.name] = region.sequence
+  for record in wanted {
+    if record.sequence.end() > file_size { fail StaleIndex { name: record.sequence.name } }
+    sequences[record.sequence.name] = record.sequence
   }
 
   sequences
@@ -65,17 +65,21 @@ fn sequences_of(wanted: [Region], file_size: Size) -> Map<Text, Sequence> {
 
 fn head_of(sequence: Sequence) -> Span { sequence.span_of(0, min(sequence.length, head_letters)) }
 
-// Returns the region with the rest of its lines, and the line break on each side of those. One that
+// Each piece is checked by itself, so that the introns aren't fetched.
+fn spans_of(record: Record) -> List<Span> {
+  record.pieces.flat_map(piece => lines_of(record.sequence, piece))
+}
+
+// Returns the piece with the rest of its lines, and the line break on each side of those. One that
 // has no break in it would otherwise pass, wherever the file's lines really are.
-fn lines_of(region: Region) -> List<Span> {
-  sequence = region.sequence
+fn lines_of(sequence: Sequence, piece: Piece) -> List<Span> {
   width = sequence.line_letters
 
   // These take in the last letter of the line before, and the first of the line after.
-  from = max(region.from / width * width - 1, 0)
-  to = min(region.to.round_up(width) + 1, sequence.length)
+  from = max(piece.from / width * width - 1, 0)
+  to = min(piece.to.round_up(width) + 1, sequence.length)
   if min(width, sequence.length) <= longest_checked_line { return [sequence.span_of(from, to)] }
-  [sequence.span_of(from, from + 2), region.span(), sequence.span_of(to - 2, to)]
+  [sequence.span_of(from, from + 2), piece.span_in(sequence), sequence.span_of(to - 2, to)]
 }
 
 fn before_start(sequence: Sequence, size: Int) -> Span {
@@ -134,95 +138,87 @@ fn letters_of(sequence: Sequence, at: Size, bytes: [u8]) -> List<u8> {
   sequence.letters(at, bytes) else fail StaleIndex { name: sequence.name }
 }
 
-// A region's FASTA record: its title, and then the letter at each of its positions in `file`, with
-// `width` of them in a line, or all of them if that's 0.
-pub spec fn record(region: Region, width: Size, file: [u8]) -> [u8] {
-  last_break: [u8] = if column_after(region.to - region.from, width) > 0 { ['\n'] } else { [] }
-  record_up_to(region.to, region, width, file) + last_break
+// A record as FASTA: its title, and then its letters in `file`, with `width` of them in a line, or
+// all of them if that's 0.
+pub spec fn as_fasta(record: Record, width: Size, file: [u8]) -> [u8] {
+  letters = record.letters_in(file)
+  last_break: [u8] = if column_after(letters.size, width) > 0 { ['\n'] } else { [] }
+  title_line(record) + wrapped(letters, width, 0) + last_break
 }
 
-spec fn record_up_to(position: Int, region: Region, width: Size, file: [u8]) -> [u8] {
-  ">{region.title}\n".bytes
-    + wrapped(region.sequence.letters_in(file, region.from, position), width, 0)
+spec fn title_line(record: Record) -> [u8] { ">".bytes + record.title + "\n".bytes }
+
+spec fn is_laid_out(record: Record, file: [u8]) -> Bool {
+  every piece in record.pieces {
+    record.sequence.is_laid_out(file, piece.span_in(record.sequence))
+  }
 }
 
-// Prints each region's record. The job has to have their blocks.
-pub fn write(wanted: [Region], width: Size, job: Job) {
+// Prints each record. The job has to have their blocks.
+pub fn write(wanted: [Record], width: Size, job: Job) {
   claim never uses files except [files.read]
 
-  // Whatever the copy holds, all of each region is printed, once and in order, and nothing else is.
+  // Whatever the copy holds, all of each record is printed, once and in order, and nothing else is.
   claim every file: List<u8> {
     if succeeds and copy_reads_as(file) {
-      io.printed() == wanted.flat_map(region => record(region, width, file))
+      io.printed() == wanted.flat_map(record => as_fasta(record, width, file))
     }
   }
 
-  // It only refuses a region that isn't laid out as the index says.
+  // It only refuses a record that isn't laid out as the index says.
   claim every file: List<u8> {
     if fails StaleIndex(_) and copy_reads_as(file) {
-      any region in wanted { not region.sequence.is_laid_out(file, region.span()) }
+      any record in wanted { not is_laid_out(record, file) }
     }
   }
 
   var out = Output()
-  for done, region in wanted {
+  for done, record in wanted {
     invariant every file: List<u8> {
       if copy_reads_as(file) {
-        out.so_far() == wanted[..done].flat_map(each => record(each, width, file))
+        out.so_far() == wanted[..done].flat_map(each => as_fasta(each, width, file))
       }
     }
 
-    write_record(region, width, job, edit out)
+    write_record(record, width, job, edit out)
   }
 
   out.flush()
 }
 
-fn write_record(region: Region, width: Size, job: Job, edit out: Output) {
+fn write_record(record: Record, width: Size, job: Job, edit out: Output) {
   claim every file: List<u8> {
     if succeeds and copy_reads_as(file) {
-      out.so_far() == old out.pending + record(region, width, file)
+      out.so_far() == old out.pending + as_fasta(record, width, file)
     }
   }
 
   claim every file: List<u8> {
-    if fails StaleIndex(_) and copy_reads_as(file) {
-      not region.sequence.is_laid_out(file, region.span())
-    }
+    if fails StaleIndex(_) and copy_reads_as(file) { not is_laid_out(record, file) }
   }
 
-  sequence = region.sequence
-  span = region.span()
-  out.add(">{region.title}\n")
-  var column: Size = 0, from = span.from
-  spec var position: Int = region.from
-  while from < span.to {
-    invariant span.from <= from <= span.to
-    invariant region.to - position == sequence.places_before(span.to) - sequence.places_before(from)
-    invariant position >= region.from and column == column_after(position - region.from, width)
-    invariant every file: List<u8> {
-      if copy_reads_as(file) {
-        out.so_far() == old out.pending + record_up_to(position, region, width, file)
-      }
-    }
-
-    chunk = chunk_of(span, from)
-    letters = read_letters(sequence, chunk, job)
-    prove every file: List<u8> {
-      record_up_to(position + letters.size, region, width, file)
-        == record_up_to(position, region, width, file)
-          + wrapped(sequence.letters_in(file, position, position + letters.size), width, column)
-    } by {
-      record_grows(region, width, file, position, position + letters.size)
-    }
-
-    proof columns_add_up(position - region.from, letters.size, width)
-    out.add(wrap(letters, width, edit column))
-    from = chunk.to
-    spec position += letters.size
+  out.add(concat([">", record.title, "\n"]))
+  var column: Size = 0
+  for piece in record.pieces {
+    write_piece(record, piece, width, job, edit column, edit out)
   }
 
   if column > 0 { out.add("\n") }
+}
+
+// `column` is how many letters the unfinished line has, so lines are wrapped straight across joins.
+fn write_piece(
+  record: Record,
+  piece: Piece,
+  width: Size,
+  job: Job,
+  edit column: Size,
+  edit out: Output,
+) {
+  span = piece.span_in(record.sequence)
+  for from in span.from..span.to by chunk_bytes {
+    out.add(wrap(read_letters(record.sequence, chunk_of(span, from), job), width, edit column))
+  }
 }
 
 fn read_letters(sequence: Sequence, chunk: Span, job: Job) -> List<u8> {
@@ -307,17 +303,4 @@ proof fn wraps_one_line(letters: [u8], width: Size, column: Int) {
     == if width > 0 and column + letters.size == width { letters + ['\n'] } else { letters }
 
   if not letters.is_empty() { wraps_one_line(letters[..letters.size - 1], width, column) }
-}
-
-proof fn record_grows(region: Region, width: Size, file: [u8], from: Int, to: Int) {
-  require region.from <= from <= to
-
-  spec before = region.sequence.letters_in(file, region.from, from)
-  spec added = region.sequence.letters_in(file, from, to)
-  claim record_up_to(to, region, width, file)
-    == record_up_to(from, region, width, file)
-      + wrapped(added, width, column_after(from - region.from, width))
-
-  prove region.sequence.letters_in(file, region.from, to) == before + added
-  wraps_in_pieces(before, added, width, 0)
 }

@@ -4,19 +4,23 @@ import ./index
 type LineLetters = Int where 2 <= it <= 5000
 type Lines = Int where 2 <= it <= 40
 
+fn record_of(sequence: Sequence, from: Size, to: Size) -> Record {
+  Record { title: [], sequence, pieces: [Piece { from, to }] }
+}
+
 // Asks `newer` for single letters of its first sequence, by the index of `older`. Each one that the
 // check lets through has to be the letter that `newer` has at that position.
 fn expect_right_or_refused(older: Genome, newer: Genome) {
   sequence = index.parse(older.files().1).sequences["a"]
   file = newer.files().0.into_bytes()
   for position in 0..sequence.length by sequence.length / 100 + 1 {
-    region = Region { title: "a", sequence, from: position, to: position + 1 }
+    region = record_of(sequence, position, position + 1)
     check([region], file.size, span => copy file[span.from..span.to]) catch StaleIndex(_) {
       expect newer != older
       continue
     }
 
-    expect newer.sequences[0].1.get(position) == file[region.span().from]
+    expect newer.sequences[0].1.get(position) == file[sequence.offset_of(position)]
   }
 }
 
@@ -49,6 +53,14 @@ test "an old index gives no letter from a record whose lines are out of step wit
 test "a short region needs few bytes, however long its lines are" {
   width = each(60, 1024, 1025, 1_000_000, 200_000_000)
   sequence = index.parse("a\t200000000\t3\t{width}\t{width + 1}").sequences["a"]
-  region = Region { title: "a", sequence, from: 1_500_000, to: 1_500_010 }
+  region = record_of(sequence, 1_500_000, 1_500_010)
   expect needed_spans([region], 1 << 30).sum(span => span.size()) < 4096
+}
+
+test "a record needs few bytes of the gaps between its pieces" {
+  width = each(60, 1024, 1025, 1_000_000, 200_000_000)
+  sequence = index.parse("a\t200000000\t3\t{width}\t{width + 1}").sequences["a"]
+  pieces = [1_500_000, 90_000_000].map(from => Piece { from, to: from + 10 })
+  record = Record { title: [], sequence, pieces }
+  expect needed_spans([record], 1 << 30).sum(span => span.size()) < 4096
 }

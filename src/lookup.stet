@@ -7,7 +7,8 @@ import ./blocks { BlockSize }
 import ./cache
 import ./fill { Job }
 import ./index
-import ./regions { Region }
+import ./records { Record }
+import ./regions
 import ./source { Source }
 import ./sparse { SparseCopy }
 
@@ -24,16 +25,14 @@ pub data Request {
   patience: Duration,
 }
 
-// A job that has all of the blocks for these regions.
-data Gathered { job: Job, wanted: List<Region> }
+// A job that has all of the blocks for these records.
+data Gathered { job: Job, wanted: List<Record> }
 
 // Whether these are the request's regions, in its order, by the index that was loaded last.
-spec fn is_asked_for(wanted: [Region], request: Request) -> Bool {
+spec fn is_asked_for(wanted: [Record], request: Request) -> Bool {
   wanted.size == request.titles.size
     and last index.load returned known
-    and every i, region in wanted {
-      region.title == request.titles[i] and region.is_as_titled(known)
-    }
+    and every i, record in wanted { regions.is_as_titled(record, request.titles[i], known) }
 }
 
 pub fn print_regions(request: Request) {
@@ -139,7 +138,7 @@ fn gather(request: Request) -> Gathered {
   Gathered { job, wanted }
 }
 
-fn gather_blocks(edit job: Job, wanted: [Region]) {
+fn gather_blocks(edit job: Job, wanted: [Record]) {
   claim before SparseCopy.count_job(_, _, _) { sparse.holds_no_block() }
   claim if succeeds { sparse.holds_no_block() }
 
@@ -152,7 +151,7 @@ fn gather_blocks(edit job: Job, wanted: [Region]) {
   }
 }
 
-fn check_index(edit job: Job, wanted: [Region]) {
+fn check_index(edit job: Job, wanted: [Record]) {
   claim if succeeds { sparse.holds_no_block() }
 
   file_size = job.local.grid.file_size

@@ -1,13 +1,7 @@
 // A named stretch of sequence, written as samtools writes it: chr1, chr1:100 or chr1:100-200.
-import ./fasta { Sequence, Span }
+import ./fasta { Sequence }
 import ./index { Index }
-
-// The letters from `from` up to, but not including, `to`, counted from 0. `title` is what was
-// asked.
-pub data Region { title: Text, sequence: Sequence, from: Size, to: Size }
-  where from <= to <= sequence.length
-
-pub fn Region.span(self) -> Span { @sequence.span_of(@from, @to) }
+import ./records { Piece, Record }
 
 pub table Flaw | message: LogLine {
   unknown_name | "the index has no sequence of this name"
@@ -18,25 +12,31 @@ pub table Flaw | message: LogLine {
 
 pub data Invalid { title: Text, flaw: Flaw }
 
-pub fn resolve(known: Index, title: Str) -> Region {
+pub fn resolve(known: Index, title: Str) -> Record {
   // Whatever is accepted, the region is the one that the title spells out.
-  claim if succeeds { result.title == title and result.is_as_titled(known) }
+  claim if succeeds { is_as_titled(result, title, known) }
   claim never panics
 
   find(known, title) catch flaw { fail Invalid { title, flaw } }
 }
 
-pub spec fn Region.is_as_titled(self, known: Index) -> Bool {
-  if known.sequences.get(@title) is some(whole) {
-    return @sequence == whole and @from == 0 and @to == whole.length
+pub spec fn is_as_titled(record: Record, title: Str, known: Index) -> Bool {
+  [piece] = record.pieces else return false
+  if record.title != title.bytes { return false }
+  if known.sequences.get(title) is some(whole) {
+    return record.sequence == whole and piece.from == 0 and piece.to == whole.length
   }
 
-  (name, some(range)) = @title.cut_last(':') else return false
+  (name, some(range)) = title.cut_last(':') else return false
   (first, rest) = range.cut('-')
   last = rest else []
-  known.sequences.get(name) == @sequence
-    and number_in(first) == @from + 1
-    and if last.is_empty() { @to == @sequence.length } else { number_in(last) == @to }
+  known.sequences.get(name) == record.sequence
+    and number_in(first) == piece.from + 1
+    and if last.is_empty() {
+      piece.to == record.sequence.length
+    } else {
+      number_in(last) == piece.to
+    }
 }
 
 spec fn number_in(text: [u8]) -> Int? { text.replace(",", "").parse_digits(10) }
@@ -55,8 +55,8 @@ pub proof fn a_range_gives_its_positions(
 
   spec sequence = known.sequences[name]
   claim if 1 <= first <= last <= sequence.length {
-    region = resolve(known, title)
-    region.sequence == sequence and region.from + 1 == first and region.to == last
+    record = resolve(known, title)
+    record.sequence == sequence and record.pieces == [Piece { from: first - 1, to: last }]
   } else {
     resolve(known, title) fails _
   }
@@ -68,14 +68,14 @@ pub proof fn a_range_gives_its_positions(
 }
 
 // Names can have colons in them, as HLA-A*01:01 does, so both readings are tried.
-fn find(known: Index, title: Str) -> Region {
+fn find(known: Index, title: Str) -> Record {
   (name, range) = title.cut_last(':')
   if known.sequences.get(title) is some(whole) {
     if known.sequences.has(name) and range is some(text) and parse_range(text) is not none {
       fail Flaw.ambiguous
     }
 
-    return Region { title, sequence: whole, from: 0, to: whole.length }
+    return record_of(title, whole, Piece { from: 0, to: whole.length })
   }
 
   text = range else fail Flaw.unknown_name
@@ -83,7 +83,11 @@ fn find(known: Index, title: Str) -> Region {
   (first, last) = parse_range(text) else fail Flaw.bad_range
   to = last else sequence.length
   if first > sequence.length or to > sequence.length { fail Flaw.past_the_end }
-  Region { title, sequence, from: first - 1, to }
+  record_of(title, sequence, Piece { from: first - 1, to })
+}
+
+fn record_of(title: Str, sequence: Sequence, piece: Piece) -> Record {
+  Record { title: title.bytes, sequence, pieces: [piece] }
 }
 
 // Returns the first and the last position, counted from 1. The last is none if it's left open.

@@ -4,8 +4,9 @@ fn bounds(title: Str) -> (Text, Int, Int) {
   known = index.parse(
     "chr1\t2000\t6\t60\t61\nHLA:01\t9\t3000\t9\t10\nchr1:7\t5\t4000\t5\t6\nnil\t0\t5000\t0\t0\n"
   )
-  region = resolve(known, title)
-  (region.sequence.name, region.from, region.to)
+  record = resolve(known, title)
+  [piece] = record.pieces else panic("a region is one piece")
+  (record.sequence.name, piece.from, piece.to)
 }
 
 test "positions count from 1, and include the last" {
