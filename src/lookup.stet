@@ -3,6 +3,7 @@
 import io
 import tasks
 import ./answer
+import ./bed
 import ./blocks { BlockSize }
 import ./cache
 import ./fill { Job }
@@ -20,6 +21,7 @@ pub data Request {
   index_path: Path?,
   cache_folder: Path,
   titles: List<Text>,
+  bed_lines: List<bed.Line>,
   width: Size,
   block_size: BlockSize,
   patience: Duration,
@@ -28,11 +30,21 @@ pub data Request {
 // A job that has all of the blocks for these records.
 data Gathered { job: Job, wanted: List<Record> }
 
-// Whether these are the request's regions, in its order, by the index that was loaded last.
+// Whether these are the request's records, in its order, by the index that was loaded last.
 spec fn is_asked_for(wanted: [Record], request: Request) -> Bool {
-  wanted.size == request.titles.size
-    and last index.load returned known
-    and every i, record in wanted { regions.is_as_titled(record, request.titles[i], known) }
+  last index.load returned known and request.is_for(wanted, known)
+}
+
+spec fn Request.is_for(self, wanted: [Record], known: index.Index) -> Bool {
+  wanted.size == @titles.size + @bed_lines.size
+    and every i, title in @titles { regions.is_as_titled(wanted[i], title, known) }
+}
+
+fn Request.resolve(self, known: index.Index) -> List<Record> {
+  claim if succeeds { @is_for(result, known) }
+
+  @titles.map(title => regions.resolve(known, title))
+    + @bed_lines.map(line => bed.resolve(known, line))
 }
 
 pub fn print_regions(request: Request) {
@@ -119,7 +131,7 @@ fn gather(request: Request) -> Gathered {
 
   // If the source has changed by now, the index may be the next version's.
   origin.confirm()
-  wanted = request.titles.map(title => regions.resolve(known, title))
+  wanted = request.resolve(known)
   local = cache.open(request.cache_folder, origin, request.block_size, request.patience)
 
   var job = Job.new(origin, local, request.patience)

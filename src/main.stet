@@ -3,6 +3,7 @@ import cli
 import io
 import settings
 import ./answer
+import ./bed
 import ./blocks { BlockSize }
 import ./cache
 import ./fill
@@ -24,6 +25,7 @@ data Get {
   cache: cli.File,  // the local folder that the jobs share
   index: cli.File?,  // the source's index, if it isn't SOURCE.fai
   regions: cli.FileOrDash?,  // more regions, one on each line
+  bed: cli.FileOrDash?,  // a BED file, whose features are printed after the regions
   width: Size = 60,  // letters in a line of output, or 0 for one line
   block_size: BlockOption = BlockOption { bytes: 256 << 10 },  // for a new copy
   wait: Duration?,  // give up after waiting this long for another job, such as 90s
@@ -40,6 +42,7 @@ Report is cli.Cli { cache as "-c --cache DIR" }
 Get is cli.Cli {
   cache as "-c --cache DIR"
   regions as "-r --regions FILE"
+  bed as "--bed FILE"
   width as "-w --width N"
   block_size as "--block-size SIZE"
 }
@@ -63,6 +66,19 @@ table Exit    | code: u8 {
   try_later   | 4
 }
 
+// Returns what's wrong with asking for these options together, if anything is.
+fn Get.misuse(self, operands: [Text]) -> LogLine? {
+  if @bed is some(features) {
+    if features.text() == "-" and @regions is some(list) and list.text() == "-" {
+      return "--bed and --regions can't both be standard input"
+    }
+  } else if operands.is_empty() and @regions is none {
+    return "name a region, or a file of them with --regions or --bed"
+  }
+
+  none
+}
+
 fn read_titles(list: Path?) -> List<Text> {
   var titles = List<Text>()
   io.reader_or_stdin(list).each_line(line => {
@@ -81,11 +97,16 @@ fn get(source_path: Path, operands: [Text], options: Get) {
   claim never uses Stdout except [lookup.print_regions]
   claim never uses files except [files.read, lookup.print_regions]
 
+  if options.misuse(operands) is some(message) { fail cli.invalid("fillref", message) }
+
   var titles = copy operands
-  if options.regions is some(list) {
-    titles.append(read_titles(list.path()))
-  } else if titles.is_empty() {
-    fail cli.invalid("fillref", "name a region, or a file of them with --regions")
+  if options.regions is some(list) { titles.append(read_titles(list.path())) }
+
+  // It's read just once, since a job that starts over couldn't read a pipe again.
+  bed_lines = if options.bed is some(file) {
+    bed.feature_lines(io.reader_or_stdin(file.path()).read_all())
+  } else {
+    List<bed.Line>()
   }
 
   lookup.print_regions(lookup.Request {
@@ -93,6 +114,7 @@ fn get(source_path: Path, operands: [Text], options: Get) {
     index_path: options.index?.path(),
     cache_folder: options.cache.path(),
     titles,
+    bed_lines,
     width: options.width,
     block_size: options.block_size.bytes,
     patience: options.wait else forever,
@@ -118,6 +140,7 @@ fn main() -> u8 {
       indexer.Invalid(e) =>
         stop(:bad_request, "line {e.line_number} of the source: {e.flaw.message}")
       regions.Invalid(e) => stop(:bad_request, "region {e.title}: {e.flaw.message}")
+      bed.Invalid(e) => stop(:bad_request, "line {e.line_number} of the BED file: {e.flaw.message}")
       answer.StaleIndex(e) => stop(:bad_request, "the index doesn't match the source at {e.name}")
       source.Changed(_) => stop(:try_later, "the source is still being written, so try again later")
       cache.Busy(_) => stop(:try_later, "gave up waiting for a job that is making a copy")

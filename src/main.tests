@@ -695,3 +695,58 @@ test "no job builds on a copy whose sync failed, even if the folder was busy" wi
     expect ready_blocks() == [0, 1, 2, 3, 4]
   })
 }
+
+// BED files
+
+fn with_small_reference(scene: fn()) {
+  scenarios.run(main, autostart: false, () => {
+    write_file(
+      "ref.fa",
+      ">chr1 demo\nAACCGTAG\nTTGACCAT\nNNacgtta\nGC\n"
+        + ">amb\nRYKMBVDHSWNUrykmbvdhswnu*-\n>chr1:5\nGGATC\n",
+    )
+    write_file("ref.fa.fai", "chr1\t26\t11\t8\t9\namb\t26\t46\t26\t27\nchr1:5\t5\t81\t5\t6\n")
+    scene()
+  })
+}
+
+fn run_bed(arguments: Str, lines: [Str]) -> CommandResult {
+  run_command(get_command("--bed - {arguments}"), input: lines.join("\n") + "\n")
+}
+
+test "a BED file's features are printed in order, after the regions" with scenarios {
+  with_small_reference(() => {
+    write_file(
+      "a.bed",
+      "track name=x\n# peaks\nchr1\t6\t12\r\n\nchr1\t0\t3\tpeak 1\t0\t-\nchr1:5\t0\t5\t.\n"
+        + "chr1\t1\t24\ttx\t0\t+\t1\t24\t0\t3\t3,4,2,\t0,6,21,\n",
+    )
+    features = ">chr1:7-12\nAGTTGA\n>peak 1 chr1:1-3\nAAC\n>chr1:5:1-5\nGGATC\n"
+      + ">tx chr1:2-24\nACCGTAGTTGACCATNNacgtta\n"
+    expect run_get("--bed a.bed chr1:1-2") == printed(">chr1:1-2\nAA\n{features}")
+    expect run_command(get_command("--bed a.bed --regions - chr1:1-2"), input: "amb:1-1")
+      == printed(">chr1:1-2\nAA\n>amb:1-1\nR\n{features}")
+  })
+}
+
+test "a BED file with no features adds no records" with scenarios {
+  with_small_reference(() => {
+    expect run_bed("", ["# nothing"]) == printed("")
+    expect run_bed("chr1:1-2", []) == printed(">chr1:1-2\nAA\n")
+  })
+}
+
+test "the first bad BED line is named, and nothing is fetched or printed" with scenarios {
+  with_small_reference(() => {
+    expect run_bed("chr1:1-2", ["chr1\t0\t26", "# one too far", "chr1\t20\t27", "nope\t0\t1"])
+      == refused(1, "line 3 of the BED file: END exceeds the sequence's length")
+    expect copy_name() is none
+  })
+}
+
+test "a BED file has to be readable, and can't share standard input" with scenarios {
+  with_small_reference(() => {
+    expect run_get("--bed a.bed") == refused(3, `"a.bed": no such file or folder`)
+    expect run_bed("--regions -", []).exit_code == 2
+  })
+}

@@ -1,0 +1,66 @@
+// The features of a BED file. Each line has fields with tabs between them, and begins with a
+// sequence's name, START and END. Positions count from 0, and END isn't included.
+import ./fasta { Sequence }
+import ./index { Index }
+import ./records { Piece, Record }
+
+// A line that describes a feature. Its number counts the skipped lines too.
+pub data Line { number: Int, text: List<u8> }
+
+pub table Flaw    | message: LogLine {
+  too_few_fields  | "expected a sequence's name, START and END, with tabs between them"
+  unknown_name    | "the index has no sequence of this name"
+  bad_position    | "START and END must be plain digits"
+  start_after_end | "START exceeds END"
+  past_the_end    | "END exceeds the sequence's length"
+  no_letters      | "its record would have no letters"
+}
+
+pub data Invalid { line_number: Int, flaw: Flaw }
+
+pub fn feature_lines(contents: [u8]) -> List<Line> {
+  var lines = List<Line>(), number = 0
+  for line in contents.split('\n') {
+    number += 1
+    text = line.strip_suffix("\r") else line
+    if not is_skipped(text) { lines.push(Line { number, text }) }
+  }
+
+  lines
+}
+
+fn is_skipped(text: [u8]) -> Bool {
+  text.trim().is_empty()
+    or text.starts_with("#")
+    or text.starts_with("track ")
+    or text.starts_with("browser ")
+}
+
+pub fn resolve(known: Index, line: Line) -> Record {
+  record_of(known, line.text.split('\t').list()) catch flaw {
+    fail Invalid { line_number: line.number, flaw }
+  }
+}
+
+fn record_of(known: Index, fields: [[u8]]) -> Record {
+  if fields.size < 3 { fail Flaw.too_few_fields }
+  name = fields[0].utf8() else fail Flaw.unknown_name
+  sequence = known.sequences.get(name) else fail Flaw.unknown_name
+  start = fields[1].parse_size_clamped() else fail Flaw.bad_position
+  end = fields[2].parse_size_clamped() else fail Flaw.bad_position
+  if start > end { fail Flaw.start_after_end }
+  if end > sequence.length { fail Flaw.past_the_end }
+  if start == end { fail Flaw.no_letters }
+
+  extent = Piece { from: start, to: end }
+  Record { title: title_of(fields, sequence, extent), sequence, pieces: [extent] }
+}
+
+fn title_of(fields: [[u8]], sequence: Sequence, extent: Piece) -> List<u8> {
+  place = "{sequence.name}:{extent.from + 1}-{extent.to}"
+  if fields.get(3) is some(name) and not name.is_empty() and name != ".".bytes {
+    return concat([name, " ", place])
+  }
+
+  place.into_bytes()
+}
