@@ -199,8 +199,9 @@ fn write_record(record: Record, width: Size, job: Job, edit out: Output) {
 
   out.add(concat([">", record.title, "\n"]))
   var column: Size = 0
-  for piece in record.pieces {
-    write_piece(record, piece, width, job, edit column, edit out)
+  for done in 0..record.pieces.size {
+    next = if record.is_reversed { record.pieces.size - 1 - done } else { done }
+    write_piece(record, record.pieces[next], width, job, edit column, edit out)
   }
 
   if column > 0 { out.add("\n") }
@@ -215,10 +216,22 @@ fn write_piece(
   edit column: Size,
   edit out: Output,
 ) {
-  span = piece.span_in(record.sequence)
-  for from in span.from..span.to by chunk_bytes {
-    out.add(wrap(read_letters(record.sequence, chunk_of(span, from), job), width, edit column))
+  var left = piece.span_in(record.sequence)
+  while left.size() > 0 {
+    (chunk, rest) = split_chunk(left, record.is_reversed)
+    var letters = read_letters(record.sequence, chunk, job)
+    if record.is_reversed { letters = records.reverse_complement(letters) }
+    out.add(wrap(letters, width, edit column))
+    left = rest
   }
+}
+
+// Returns the chunk that's printed first, and the rest of the span.
+fn split_chunk(span: Span, is_reversed: Bool) -> (Span, Span) {
+  size = min(span.size(), chunk_bytes)
+  at = if is_reversed { span.to - size } else { span.from + size }
+  (low, high) = (Span { from: span.from, to: at }, Span { from: at, to: span.to })
+  if is_reversed { (high, low) } else { (low, high) }
 }
 
 fn read_letters(sequence: Sequence, chunk: Span, job: Job) -> List<u8> {

@@ -7,12 +7,15 @@ import ./records { Piece, Record }
 // A line that describes a feature. Its number counts the skipped lines too.
 pub data Line { number: Int, text: List<u8> }
 
+pub data Options { uses_strand: Bool = false }
+
 pub table Flaw    | message: LogLine {
   too_few_fields  | "expected a sequence's name, START and END, with tabs between them"
   unknown_name    | "the index has no sequence of this name"
   bad_position    | "START and END must be plain digits"
   start_after_end | "START exceeds END"
   past_the_end    | "END exceeds the sequence's length"
+  bad_strand      | "the strand must be +, - or ."
   no_letters      | "its record would have no letters"
 }
 
@@ -36,13 +39,13 @@ fn is_skipped(text: [u8]) -> Bool {
     or text.starts_with("browser ")
 }
 
-pub fn resolve(known: Index, line: Line) -> Record {
-  record_of(known, line.text.split('\t').list()) catch flaw {
+pub fn resolve(known: Index, line: Line, options: Options) -> Record {
+  record_of(known, line.text.split('\t').list(), options) catch flaw {
     fail Invalid { line_number: line.number, flaw }
   }
 }
 
-fn record_of(known: Index, fields: [[u8]]) -> Record {
+fn record_of(known: Index, fields: [[u8]], options: Options) -> Record {
   if fields.size < 3 { fail Flaw.too_few_fields }
   name = fields[0].utf8() else fail Flaw.unknown_name
   sequence = known.sequences.get(name) else fail Flaw.unknown_name
@@ -52,12 +55,23 @@ fn record_of(known: Index, fields: [[u8]]) -> Record {
   if end > sequence.length { fail Flaw.past_the_end }
   if start == end { fail Flaw.no_letters }
 
+  is_reversed = options.uses_strand and is_on_minus_strand(fields)
   extent = Piece { from: start, to: end }
-  Record { title: title_of(fields, sequence, extent), sequence, pieces: [extent] }
+  title = title_of(fields, sequence, extent, is_reversed)
+  Record { title, sequence, pieces: [extent], is_reversed }
 }
 
-fn title_of(fields: [[u8]], sequence: Sequence, extent: Piece) -> List<u8> {
-  place = "{sequence.name}:{extent.from + 1}-{extent.to}"
+fn is_on_minus_strand(fields: [[u8]]) -> Bool {
+  strand = fields.get(5) else return false
+  match strand {
+    ['-'] => true
+    ['+'] | ['.'] => false
+    else => fail Flaw.bad_strand
+  }
+}
+
+fn title_of(fields: [[u8]], sequence: Sequence, extent: Piece, is_reversed: Bool) -> List<u8> {
+  place = "{sequence.name}:{extent.from + 1}-{extent.to}{if is_reversed { "(-)" } else { "" }}"
   if fields.get(3) is some(name) and not name.is_empty() and name != ".".bytes {
     return concat([name, " ", place])
   }

@@ -1,8 +1,8 @@
 import ./index
 
-fn parse(contents: [u8]) -> List<Record> {
+fn parse(contents: [u8], options: Options = Options {}) -> List<Record> {
   known = index.parse("a\t100\t3\t60\t61\ntrack\t9\t200\t9\t10\nnil\t0\t300\t0\t0\n")
-  feature_lines(contents).map(line => resolve(known, line))
+  feature_lines(contents).map(line => resolve(known, line, options))
 }
 
 fn titles(contents: [u8]) -> List<Text> { parse(contents).map(record => record.title.utf8_lossy()) }
@@ -46,4 +46,14 @@ test "a line needs a sequence's exact name, and two positions in it" {
 test "positions are plain digits" {
   number = each("", "+1", "-0", "1,0", "1.0", "1e1", " 1", "1 ")
   expect parse(each("a\t{number}\t50", "a\t0\t{number}")) fails Invalid { flaw: :bad_position, .. }
+}
+
+test "the strand is only read if it's asked for, and is then +, -, . or missing" {
+  stranded = Options { uses_strand: true }
+  expect parse("a\t0\t1\tx\t0\t-", stranded)[0].is_reversed
+  expect not parse("a\t0\t1\tx\t0{each("", "\t+", "\t.")}", stranded)[0].is_reversed
+
+  line = "a\t0\t1\tx\t0\t{each("", "--", "- ", "*")}"
+  expect parse(line, stranded) fails Invalid { flaw: :bad_strand, .. }
+  expect titles(line) == ["x a:1-1"]
 }

@@ -22,6 +22,7 @@ pub data Request {
   cache_folder: Path,
   titles: List<Text>,
   bed_lines: List<bed.Line>,
+  bed_options: bed.Options,
   width: Size,
   block_size: BlockSize,
   patience: Duration,
@@ -44,7 +45,7 @@ fn Request.resolve(self, known: index.Index) -> List<Record> {
   claim if succeeds { @is_for(result, known) }
 
   @titles.map(title => regions.resolve(known, title))
-    + @bed_lines.map(line => bed.resolve(known, line))
+    + @bed_lines.map(line => bed.resolve(known, line, @bed_options))
 }
 
 pub fn print_regions(request: Request) {

@@ -750,3 +750,20 @@ test "a BED file has to be readable, and can't share standard input" with scenar
     expect run_bed("--regions -", []).exit_code == 2
   })
 }
+
+test "--strand prints the reverse complement of the minus strand" with scenarios {
+  with_small_reference(() => {
+    lines = ["chr1\t6\t20\tg\t0\t-", "amb\t0\t26\t.\t0\t-", "chr1\t0\t3\th\t0\t."]
+    expect run_bed("--strand -w 10", lines) == printed(
+      ">g chr1:7-20(-)\ngtNNATGGTC\nAACT\n>amb:1-26(-)\n-*anwsdhbv\nkmryANWSDH\nBVKMRY\n"
+        + ">h chr1:1-3\nAAC\n"
+    )
+  })
+}
+
+test "the options for BED lines need --bed" with scenarios {
+  with_small_reference(() => {
+    outcome = run_get("--strand chr1:1-4")
+    expect outcome.exit_code == 2 and outcome.stdout == ""
+  })
+}

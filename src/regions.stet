@@ -22,7 +22,7 @@ pub fn resolve(known: Index, title: Str) -> Record {
 
 pub spec fn is_as_titled(record: Record, title: Str, known: Index) -> Bool {
   [piece] = record.pieces else return false
-  if record.title != title.bytes { return false }
+  if record.title != title.bytes or record.is_reversed { return false }
   if known.sequences.get(title) is some(whole) {
     return record.sequence == whole and piece.from == 0 and piece.to == whole.length
   }

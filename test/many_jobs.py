@@ -21,6 +21,10 @@ def wrap(letters):
     return b"".join(letters[at : at + 60] + b"\n" for at in range(0, len(letters), 60))
 
 
+def reverse_complement(letters):
+    return letters[::-1].translate(bytes.maketrans(b"ACGT", b"TGCA"))
+
+
 def command(cache, *arguments, source="ref.fa"):
     return [PROGRAM, "get", source, "--cache", cache, "--width", "0", *arguments]
 
@@ -71,6 +75,12 @@ def test_each_block_is_copied_once():
 def test_a_whole_chromosome_is_wrapped_like_the_source():
     printed = subprocess.check_output([PROGRAM, "get", "ref.fa", "--cache", "wrapped", "chr1"])
     assert printed == HEADER + wrap(old)
+
+
+def test_a_whole_chromosome_is_reversed():
+    arguments = [PROGRAM, "get", "ref.fa", "--cache", "wrapped", "--bed", "-", "--strand"]
+    printed = subprocess.check_output(arguments, input=b"chr1\t0\t%d\t.\t0\t-\n" % LETTERS)
+    assert printed == b">chr1:1-%d(-)\n" % LETTERS + wrap(reverse_complement(old))
 
 
 def test_a_bad_line_in_a_late_chunk_stops_all_output():
@@ -151,6 +161,7 @@ children = []
 try:
     test_each_block_is_copied_once()
     test_a_whole_chromosome_is_wrapped_like_the_source()
+    test_a_whole_chromosome_is_reversed()
     test_a_bad_line_in_a_late_chunk_stops_all_output()
     test_lost_output_fails_the_job()
     test_a_killed_job_is_recovered()
