@@ -7,16 +7,21 @@ import ./records { Piece, Record }
 // A line that describes a feature. Its number counts the skipped lines too.
 pub data Line { number: Int, text: List<u8> }
 
-pub data Options { uses_strand: Bool = false }
+pub data Options { uses_strand: Bool = false, splits: Bool = false }
 
-pub table Flaw    | message: LogLine {
-  too_few_fields  | "expected a sequence's name, START and END, with tabs between them"
-  unknown_name    | "the index has no sequence of this name"
-  bad_position    | "START and END must be plain digits"
-  start_after_end | "START exceeds END"
-  past_the_end    | "END exceeds the sequence's length"
-  bad_strand      | "the strand must be +, - or ."
-  no_letters      | "its record would have no letters"
+pub table Flaw     | message: LogLine {
+  too_few_fields   | "expected a sequence's name, START and END, with tabs between them"
+  unknown_name     | "the index has no sequence of this name"
+  bad_position     | "START and END must be plain digits"
+  start_after_end  | "START exceeds END"
+  past_the_end     | "END exceeds the sequence's length"
+  bad_strand       | "the strand must be +, - or ."
+  bad_exon_number  | "the exons' count, sizes and starts must be plain digits"
+  wrong_exon_count | "the exons' sizes and starts must each have as many items as their count"
+  empty_exon       | "an exon is empty"
+  unordered_exons  | "the exons overlap or are out of order"
+  loose_exons      | "the first exon must begin at START, and the last must end at END"
+  no_letters       | "its record would have no letters"
 }
 
 pub data Invalid { line_number: Int, flaw: Flaw }
@@ -57,8 +62,14 @@ fn record_of(known: Index, fields: [[u8]], options: Options) -> Record {
 
   is_reversed = options.uses_strand and is_on_minus_strand(fields)
   extent = Piece { from: start, to: end }
+  pieces: List<Piece> = if options.splits and fields.size >= 12 {
+    exons_of(fields, extent)
+  } else {
+    [extent]
+  }
+
   title = title_of(fields, sequence, extent, is_reversed)
-  Record { title, sequence, pieces: [extent], is_reversed }
+  Record { title, sequence, pieces, is_reversed }
 }
 
 fn is_on_minus_strand(fields: [[u8]]) -> Bool {
@@ -68,6 +79,30 @@ fn is_on_minus_strand(fields: [[u8]]) -> Bool {
     ['+'] | ['.'] => false
     else => fail Flaw.bad_strand
   }
+}
+
+fn exons_of(fields: [[u8]], feature: Piece) -> List<Piece> {
+  count = fields[9].parse_size_clamped() else fail Flaw.bad_exon_number
+  (sizes, starts) = (parse_list(fields[10]), parse_list(fields[11]))
+  if sizes.size != count or starts.size != count { fail Flaw.wrong_exon_count }
+  if sizes.has(0) { fail Flaw.empty_exon }
+  for i in 1..count {
+    if starts[i] < starts[i - 1] + sizes[i - 1] { fail Flaw.unordered_exons }
+  }
+
+  if starts[0] != 0 or feature.from + starts[count - 1] + sizes[count - 1] != feature.to {
+    fail Flaw.loose_exons
+  }
+
+  List.filled_by(count, i => {
+    Piece { from: feature.from + starts[i], to: feature.from + starts[i] + sizes[i] }
+  })
+}
+
+// A list has at least one number, and may end in a comma.
+fn parse_list(field: [u8]) -> List<Size> {
+  items = (field.strip_suffix(",") else field).split(',')
+  items.map(item => item.parse_size_clamped() else fail Flaw.bad_exon_number)
 }
 
 fn title_of(fields: [[u8]], sequence: Sequence, extent: Piece, is_reversed: Bool) -> List<u8> {

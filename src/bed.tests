@@ -57,3 +57,43 @@ test "the strand is only read if it's asked for, and is then +, -, . or missing"
   expect parse(line, stranded) fails Invalid { flaw: :bad_strand, .. }
   expect titles(line) == ["x a:1-1"]
 }
+
+fn pieces(line: Str, options: Options) -> List<(Int, Int)> {
+  parse(line, options)[0].pieces.map(piece => (Int(piece.from), Int(piece.to)))
+}
+
+// `exons` is fields 10 to 12.
+fn transcript(exons: Str, strand: Str = "+") -> Text { "a\t10\t30\tx\t0\t{strand}\t\t\t\t{exons}" }
+
+test "exons may touch, and their lists may end in a comma" {
+  line = transcript("3\t4,6,5{each("", ",")}\t0,4,15{each("", ",", "\textra")}")
+  expect pieces(line, Options { splits: true }) == [(10, 14), (14, 20), (25, 30)]
+}
+
+test "a line of eleven fields is one piece" {
+  expect pieces(transcript("2\t1,1"), Options { splits: true }) == [(10, 30)]
+}
+
+test "bad exons are refused, if they're asked for" {
+  (exons, flaw) = each(
+    ("x\t20\t0", Flaw.bad_exon_number),
+    ("0\t\t", :bad_exon_number),
+    ("1\t20,,\t0", :bad_exon_number),
+    ("2\t5,5\t0, 15", :bad_exon_number),
+    ("0\t20\t0", :wrong_exon_count),
+    ("1\t20,1\t0", :wrong_exon_count),
+    ("2\t5,5\t0", :wrong_exon_count),
+    ("99999999999999999999\t20\t0", :wrong_exon_count),
+    ("2\t20,0\t0,20", :empty_exon),
+    ("2\t11,10\t0,10", :unordered_exons),
+    ("4\t1,1,1,1\t0,9,5,19", :unordered_exons),
+    ("2\t99999999999999999999,5\t0,15", :unordered_exons),
+    ("1\t19\t1", :loose_exons),
+    ("1\t19\t0", :loose_exons),
+    ("1\t21\t0", :loose_exons),
+    ("2\t5,9223372036854775807\t0,9223372036854775807", :loose_exons),
+  )
+
+  expect parse(transcript(exons), Options { splits: true }) fails Invalid { line_number: 1, flaw }
+  expect pieces(transcript(exons), Options {}) == [(10, 30)]
+}

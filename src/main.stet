@@ -27,6 +27,7 @@ data Get {
   regions: cli.FileOrDash?,  // more regions, one on each line
   bed: cli.FileOrDash?,  // a BED file, whose features are printed after the regions
   strand: Bool,  // print the reverse complement of features on the minus strand
+  split: Bool,  // print only a feature's exons, joined
   width: Size = 60,  // letters in a line of output, or 0 for one line
   block_size: BlockOption = BlockOption { bytes: 256 << 10 },  // for a new copy
   wait: Duration?,  // give up after waiting this long for another job, such as 90s
@@ -73,8 +74,8 @@ fn Get.misuse(self, operands: [Text]) -> LogLine? {
     if features.text() == "-" and @regions is some(list) and list.text() == "-" {
       return "--bed and --regions can't both be standard input"
     }
-  } else if @strand {
-    return "--strand needs --bed"
+  } else if @strand or @split {
+    return "--strand and --split need --bed"
   } else if operands.is_empty() and @regions is none {
     return "name a region, or a file of them with --regions or --bed"
   }
@@ -118,7 +119,7 @@ fn get(source_path: Path, operands: [Text], options: Get) {
     cache_folder: options.cache.path(),
     titles,
     bed_lines,
-    bed_options: bed.Options { uses_strand: options.strand },
+    bed_options: bed.Options { uses_strand: options.strand, splits: options.split },
     width: options.width,
     block_size: options.block_size.bytes,
     patience: options.wait else forever,

@@ -761,9 +761,37 @@ test "--strand prints the reverse complement of the minus strand" with scenarios
   })
 }
 
+const plus_transcript = "chr1\t1\t24\tplus\t0\t+\t1\t24\t0\t3\t3,4,2,\t0,6,21,"
+
+test "--split joins exons, and wraps straight across the joins" with scenarios {
+  with_small_reference(() => {
+    lines = [
+      plus_transcript,
+      "chr1\t1\t24\tminus\t0\t-\t1\t24\t0\t3\t3,4,2\t0,6,21\textra",
+      "chr1\t8\t12\tshort\t0\t+",
+    ]
+
+    expect run_bed("--strand --split -w 5", lines) == printed(
+      ">plus chr1:2-24\nACCGT\nTGta\n>minus chr1:2-24(-)\ntaCAA\nCGGT\n>short chr1:9-12\nTTGA\n"
+    )
+  })
+}
+
+test "exons may touch but not overlap" with scenarios {
+  with_small_reference(() => {
+    lines = [
+      "chr1\t0\t8\ttouch\t0\t+\t0\t8\t0\t2\t4,4\t0,4",
+      "chr1\t0\t8\toverlap\t0\t+\t0\t8\t0\t2\t5,4\t0,4",
+    ]
+
+    expect run_bed("--split", lines)
+      == refused(1, "line 2 of the BED file: the exons overlap or are out of order")
+  })
+}
+
 test "the options for BED lines need --bed" with scenarios {
   with_small_reference(() => {
-    outcome = run_get("--strand chr1:1-4")
+    outcome = run_get("{each("--strand", "--split")} chr1:1-4")
     expect outcome.exit_code == 2 and outcome.stdout == ""
   })
 }
