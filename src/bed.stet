@@ -7,7 +7,12 @@ import ./records { Piece, Record }
 // A line that describes a feature. Its number counts the skipped lines too.
 pub data Line { number: Int, text: List<u8> }
 
-pub data Options { uses_strand: Bool = false, splits: Bool = false }
+pub data Options {
+  uses_strand: Bool = false,
+  splits: Bool = false,
+  upstream: Size = 0,
+  downstream: Size = 0,
+}
 
 pub table Flaw     | message: LogLine {
   too_few_fields   | "expected a sequence's name, START and END, with tabs between them"
@@ -58,15 +63,16 @@ fn record_of(known: Index, fields: [[u8]], options: Options) -> Record {
   end = fields[2].parse_size_clamped() else fail Flaw.bad_position
   if start > end { fail Flaw.start_after_end }
   if end > sequence.length { fail Flaw.past_the_end }
-  if start == end { fail Flaw.no_letters }
 
   is_reversed = options.uses_strand and is_on_minus_strand(fields)
-  extent = Piece { from: start, to: end }
-  pieces: List<Piece> = if options.splits and fields.size >= 12 {
-    exons_of(fields, extent)
-  } else {
-    [extent]
-  }
+  feature = Piece { from: start, to: end }
+  var pieces: List<Piece> = [feature]
+  if options.splits and fields.size >= 12 { pieces = exons_of(fields, feature) }
+
+  extent = with_flanks(feature, sequence, is_reversed, options)
+  if extent.from == extent.to { fail Flaw.no_letters }
+  pieces[0].from = extent.from
+  pieces[pieces.size - 1].to = extent.to
 
   title = title_of(fields, sequence, extent, is_reversed)
   Record { title, sequence, pieces, is_reversed }
@@ -103,6 +109,13 @@ fn exons_of(fields: [[u8]], feature: Piece) -> List<Piece> {
 fn parse_list(field: [u8]) -> List<Size> {
   items = (field.strip_suffix(",") else field).split(',')
   items.map(item => item.parse_size_clamped() else fail Flaw.bad_exon_number)
+}
+
+// Upstream is what's printed first, so a reversed record has it at the higher positions.
+fn with_flanks(feature: Piece, sequence: Sequence, is_reversed: Bool, options: Options) -> Piece {
+  below = if is_reversed { options.downstream } else { options.upstream }
+  above = if is_reversed { options.upstream } else { options.downstream }
+  Piece { from: max(feature.from - below, 0), to: min(feature.to + above, sequence.length) }
 }
 
 fn title_of(fields: [[u8]], sequence: Sequence, extent: Piece, is_reversed: Bool) -> List<u8> {

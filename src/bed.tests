@@ -97,3 +97,17 @@ test "bad exons are refused, if they're asked for" {
   expect parse(transcript(exons), Options { splits: true }) fails Invalid { line_number: 1, flaw }
   expect pieces(transcript(exons), Options {}) == [(10, 30)]
 }
+
+test "flanks extend only the outer ends, and change sides only for a reversed record" {
+  options = Options { splits: true, upstream: 1, downstream: 3 }
+  line = transcript("2\t5,5\t0,15", strand: "-")
+  expect pieces(line, options) == [(9, 15), (25, 33)]
+  expect pieces(line, Options { ..options, uses_strand: true }) == [(7, 15), (25, 31)]
+  expect pieces(transcript("1\t20\t0"), options) == [(9, 33)]
+}
+
+test "an empty feature needs a flank that has letters" {
+  expect pieces("a\t0\t0", Options { downstream: 2 }) == [(0, 2)]
+  expect parse("a\t0\t0", Options { upstream: 2 }) fails Invalid { flaw: :no_letters, .. }
+  expect parse("a\t100\t100", Options { downstream: 2 }) fails Invalid { flaw: :no_letters, .. }
+}

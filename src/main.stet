@@ -28,6 +28,8 @@ data Get {
   bed: cli.FileOrDash?,  // a BED file, whose features are printed after the regions
   strand: Bool,  // print the reverse complement of features on the minus strand
   split: Bool,  // print only a feature's exons, joined
+  upstream: Flank?,  // letters to add before each feature
+  downstream: Flank?,  // letters to add after each feature
   width: Size = 60,  // letters in a line of output, or 0 for one line
   block_size: BlockOption = BlockOption { bytes: 256 << 10 },  // for a new copy
   wait: Duration?,  // give up after waiting this long for another job, such as 90s
@@ -45,6 +47,8 @@ Get is cli.Cli {
   cache as "-c --cache DIR"
   regions as "-r --regions FILE"
   bed as "--bed FILE"
+  upstream as "--upstream N"
+  downstream as "--downstream N"
   width as "-w --width N"
   block_size as "--block-size SIZE"
 }
@@ -62,6 +66,17 @@ BlockOption is Shown, FromText {
   }
 }
 
+// A flank stops at its sequence's end, so a number that's too large for a Size is still a good one.
+data Flank { letters: Size }
+
+Flank is Shown, FromText {
+  misfit = "must be a whole number, 0 or more"
+
+  fn text(self) -> Text { "{@letters}" }
+
+  fn read(text: Str) -> Flank? { Flank { letters: try text.bytes.parse_size_clamped() } }
+}
+
 table Exit    | code: u8 {
   bad_request | 1
   file_error  | 3
@@ -74,8 +89,8 @@ fn Get.misuse(self, operands: [Text]) -> LogLine? {
     if features.text() == "-" and @regions is some(list) and list.text() == "-" {
       return "--bed and --regions can't both be standard input"
     }
-  } else if @strand or @split {
-    return "--strand and --split need --bed"
+  } else if @strand or @split or @upstream is not none or @downstream is not none {
+    return "--strand, --split, --upstream and --downstream need --bed"
   } else if operands.is_empty() and @regions is none {
     return "name a region, or a file of them with --regions or --bed"
   }
@@ -119,7 +134,12 @@ fn get(source_path: Path, operands: [Text], options: Get) {
     cache_folder: options.cache.path(),
     titles,
     bed_lines,
-    bed_options: bed.Options { uses_strand: options.strand, splits: options.split },
+    bed_options: bed.Options {
+      uses_strand: options.strand,
+      splits: options.split,
+      upstream: options.upstream?.letters else 0,
+      downstream: options.downstream?.letters else 0,
+    },
     width: options.width,
     block_size: options.block_size.bytes,
     patience: options.wait else forever,

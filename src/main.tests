@@ -738,7 +738,8 @@ test "a BED file with no features adds no records" with scenarios {
 
 test "the first bad BED line is named, and nothing is fetched or printed" with scenarios {
   with_small_reference(() => {
-    expect run_bed("chr1:1-2", ["chr1\t0\t26", "# one too far", "chr1\t20\t27", "nope\t0\t1"])
+    lines = ["chr1\t0\t26", "# one too far", "chr1\t20\t27", "nope\t0\t1"]
+    expect run_bed("{each("", "--downstream 5")} chr1:1-2", lines)
       == refused(1, "line 3 of the BED file: END exceeds the sequence's length")
     expect copy_name() is none
   })
@@ -789,9 +790,44 @@ test "exons may touch but not overlap" with scenarios {
   })
 }
 
+test "flanks follow the strand, stop at the sequence's ends and leave regions alone"
+    with scenarios {
+  with_small_reference(() => {
+    lines = [
+      "chr1\t8\t12\tp\t0\t+",
+      "chr1\t8\t12\tm\t0\t-",
+      "chr1\t1\t3",
+      "chr1\t22\t25\tend\t0\t-",
+      "chr1\t8\t8\tsite",
+    ]
+
+    expect run_bed("--strand --upstream 3 --downstream 1 chr1:9-12", lines) == printed(
+      ">chr1:9-12\nTTGA\n>p chr1:6-13\nTAGTTGAC\n>m chr1:8-15(-)\nTGGTCAAC\n>chr1:1-4\nAACC\n"
+        + ">end chr1:22-26(-)\nGCtaa\n>site chr1:6-9\nTAGT\n"
+    )
+  })
+}
+
+test "flanks go around joined exons" with scenarios {
+  with_small_reference(() => {
+    lines = ["chr1\t1\t24\tminus\t0\t-\t1\t24\t0\t3\t3,4,2,\t0,6,21,", plus_transcript]
+    expect run_bed("--strand --split --upstream 1 --downstream 5", lines)
+      == printed(">minus chr1:1-25(-)\nCtaCAACGGTT\n>plus chr1:1-26\nAACCGTTGtaGC\n")
+  })
+}
+
+test "a flank is any whole number that isn't negative" with scenarios {
+  with_small_reference(() => {
+    option = each("--upstream", "--downstream")
+    expect run_bed("{option} {each("-1", "1.5", "1k")}", ["chr1\t2\t4"]).exit_code == 2
+    expect run_bed("{option} 99999999999999999999", ["chr1:5\t0\t5"])
+      == printed(">chr1:5:1-5\nGGATC\n")
+  })
+}
+
 test "the options for BED lines need --bed" with scenarios {
   with_small_reference(() => {
-    outcome = run_get("{each("--strand", "--split")} chr1:1-4")
+    outcome = run_get("{each("--strand", "--split", "--upstream 0", "--downstream 1")} chr1:1-4")
     expect outcome.exit_code == 2 and outcome.stdout == ""
   })
 }
