@@ -37,3 +37,45 @@ pub fn Genome.record(self, name: Str, first: Int, last: Int, width: Int = 60) ->
   (_, text) = @sequences.first_where(sequence => sequence.0 == name) else panic("no such sequence")
   ">{name}:{first}-{last}\n{lines(text[first - 1..last], width, "\n")}"
 }
+
+// Each exon is its START and END in the sequence.
+pub data Transcript { sequence: Text, exons: List<(Int, Int)>, is_minus: Bool }
+
+fn Transcript.start(self) -> Int { @exons[0].0 }
+
+fn Transcript.end(self) -> Int { @exons[@exons.size - 1].1 }
+
+pub fn Transcript.bed_line(self) -> Text {
+  sizes = @exons.map(((from, to)) => "{to - from}").join(",")
+  starts = @exons.map(((from, _)) => "{from - @start()}").join(",")
+  strand = if @is_minus { "-" } else { "+" }
+  "{@sequence}\t{@start()}\t{@end()}\t.\t0\t{strand}\t0\t0\t0\t{@exons.size}\t{sizes}\t{starts}"
+}
+
+// What `get --strand --split` should print for it, worked out one letter at a time.
+pub fn Genome.spliced(
+  self,
+  transcript: Transcript,
+  upstream: Int = 0,
+  downstream: Int = 0,
+  width: Int = 60,
+) -> Text {
+  (name, text) = @sequences.first_where(sequence => sequence.0 == transcript.sequence)
+    else panic("no such sequence")
+  var kept = List<Int>()
+  for at in 0..text.size {
+    is_upstream = (at < transcript.start()) != transcript.is_minus
+    distance = max(transcript.start() - at, at + 1 - transcript.end())
+    is_in_flank = 1 <= distance <= if is_upstream { upstream } else { downstream }
+    if is_in_flank or transcript.exons.any(((from, to)) => from <= at < to) { kept.push(at) }
+  }
+
+  var title = "{name}:{kept[0] + 1}-{kept[kept.size - 1] + 1}", printed = kept.map(at => text[at])
+  if transcript.is_minus {
+    title += "(-)"
+    printed = printed.reversed()
+      .map(letter => "TGCANtgca"["ACGTNacgt".find(letter) else panic("not a made-up letter")])
+  }
+
+  ">{title}\n{lines(printed.utf8_lossy(), width, "\n")}"
+}

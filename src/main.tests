@@ -6,7 +6,7 @@ import server/scenarios {
   CommandResult, HostProcess, becomes_true, start_command, main_host, power_loss, read_file_bytes,
   run_command, set_disk_fault, wait, write_file,
 }
-import ./genomes { Genome, sample }
+import ./genomes { Genome, Transcript, sample }
 
 fn install(genome: Genome) {
   (fasta, fai) = genome.files()
@@ -829,5 +829,102 @@ test "the options for BED lines need --bed" with scenarios {
   with_small_reference(() => {
     outcome = run_get("{each("--strand", "--split", "--upstream 0", "--downstream 1")} chr1:1-4")
     expect outcome.exit_code == 2 and outcome.stdout == ""
+  })
+}
+
+test "any transcript of any layout matches the letters that the file was made from" (
+  gaps_and_sizes: [(u8, u8); 4],
+  flanks: (u8, u16),
+  width: Width,
+  output_width: Width,
+  is_minus: Bool,
+  is_windows: Bool,
+) with scenarios {
+  genome = Genome {
+    sequences: [("a", genomes.letters(1, 9000))],
+    width,
+    line_break: if is_windows { "\r\n" } else { "\n" },
+  }
+
+  var exons = List<(Int, Int)>(), end = 3900  // With most layouts, that's near a block's edge.
+  for (gap, size) in gaps_and_sizes {
+    start = end + gap
+    end = start + size + 1
+    exons.push((start, end))
+  }
+
+  transcript = Transcript { sequence: "a", exons, is_minus }
+  arguments = "--strand --split --upstream {flanks.0} --downstream {flanks.1} -w {output_width}"
+  expected = genome.spliced(transcript, flanks.0, flanks.1, output_width)
+  with_genome(genome, () => {
+    expect run_bed(arguments, [transcript.bed_line()]) == printed(expected)
+  })
+}
+
+// Its exons are in blocks 1 and 3 of the sample.
+fn sample_transcript() -> Transcript {
+  Transcript { sequence: "chr1", exons: [(5000, 5100), (13_010, 13_020)], is_minus: true }
+}
+
+fn run_transcript(arguments: Str = "") -> CommandResult {
+  run_bed("--strand --split {arguments}", [sample_transcript().bed_line()])
+}
+
+test "a transcript needs only its exons, its flanks and its sequence's ends" with scenarios {
+  genome = Genome { sequences: [("chr1", genomes.letters(1, 30_000))], width: each(60, 30_000) }
+  with_genome(genome, () => {
+    expect run_transcript() == printed(genome.spliced(sample_transcript()))
+    expect ready_blocks() == [0, 1, 3, 7]
+    expect run_transcript("--upstream 4000") == printed(genome.spliced(sample_transcript(), 4000))
+    expect ready_blocks() == [0, 1, 3, 4, 7]
+  })
+}
+
+test "an old index is refused if only a later exon's lines have moved" with scenarios {
+  a = genomes.letters(1, 18_000)
+  with_genome(Genome { sequences: [("chr1", a)] }, () => {
+    write_file("ref.fa", Genome { sequences: [("chr1", a[..9011]), ("b", a[9023..])] }.files().0)
+    expect run_get("chr1:5001-5100").exit_code == 0
+    expect run_transcript() == refused(1, "the index doesn't match the source at chr1")
+  })
+}
+
+test "whenever the source changes, a transcript and its flanks are all old or all new"
+    with scenarios {
+  set_time_limit(120s)
+
+  // The flank stops sooner in this one, so a job that starts over has to work it out again.
+  newer = Genome { sequences: [("chr1", genomes.letters(2, 13_050))], width: 70 }
+  with_genome(sample(), () => {
+    operation = each(1..=150)
+    (paused, other) = sim.pause_at_file_operation(
+      operation,
+      longest_pause,
+      () => run_transcript("--upstream 99"),
+      _ => install(newer),
+    )
+
+    if operation == 150 { expect other is none }  // So no operation was left out.
+    expect paused.exit_code == 0
+    expect [sample(), newer].any(genome => paused.stdout == genome.spliced(sample_transcript(), 99))
+  })
+}
+
+test "BED jobs that run at once share their blocks, and are in the report" with scenarios {
+  with_genome(sample(), () => {
+    outcomes = simulate(only: [], () => tasks.map_index(3, _ => run_transcript()))
+    expect outcomes.all(outcome => outcome == printed(sample().spliced(sample_transcript())))
+    expect reported("jobs answered") == "3"
+    expect reported("copying avoided").starts_with("32,768 bytes")  // Four blocks, twice.
+  })
+}
+
+test "a BED job waits for another job's blocks, and takes them over if it dies" with scenarios {
+  with_genome(sample(), () => {
+    stuck = start_stuck_job()
+    expect run_transcript("--wait 5s")
+      == refused(4, "gave up waiting for blocks that another job is copying")
+    stuck.signal(:kill)
+    expect run_transcript() == printed(sample().spliced(sample_transcript()))
   })
 }
