@@ -83,6 +83,18 @@ def test_a_whole_chromosome_is_reversed():
     assert printed == b">chr1:1-%d(-)\n" % LETTERS + wrap(reverse_complement(old))
 
 
+def test_long_exons_and_many_exons_are_joined():
+    arguments = [PROGRAM, "get", "ref.fa", "--cache", "wrapped", "--bed", "-", "--strand", "--split"]
+    for count, size, step in [(3, 2_500_001, 7_000_000), (100_000, 7, 200)]:
+        starts = range(0, count * step, step)
+        joined = b"".join(old[start : start + size] for start in starts)
+        exons = f"{count}\t{f'{size},' * count}\t{','.join(map(str, starts))}"
+        for strand, expected in [("+", joined), ("-", reverse_complement(joined))]:
+            line = f"chr1\t0\t{starts[-1] + size}\t.\t0\t{strand}\t0\t0\t0\t{exons}\n"
+            printed = subprocess.check_output(arguments, input=line.encode())
+            assert printed.split(b"\n", 1)[1] == wrap(expected)
+
+
 def test_a_bad_line_in_a_late_chunk_stops_all_output():
     contents = bytearray(HEADER + wrap(old[:3_000_000]))
     contents[len(HEADER) + 61 * 49_000] = ord("\n")
@@ -162,6 +174,7 @@ try:
     test_each_block_is_copied_once()
     test_a_whole_chromosome_is_wrapped_like_the_source()
     test_a_whole_chromosome_is_reversed()
+    test_long_exons_and_many_exons_are_joined()
     test_a_bad_line_in_a_late_chunk_stops_all_output()
     test_lost_output_fails_the_job()
     test_a_killed_job_is_recovered()
