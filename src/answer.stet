@@ -200,8 +200,29 @@ fn write_record(record: Record, width: Size, job: Job, edit out: Output) {
   out.add(concat([">", record.title, "\n"]))
   var column: Size = 0
   for done in 0..record.pieces.size {
-    next = if record.is_reversed { record.pieces.size - 1 - done } else { done }
-    write_piece(record, record.pieces[next], width, job, edit column, edit out)
+    invariant width == 0 or column < width
+    invariant every file: List<u8> {
+      if copy_reads_as(file) {
+        printed = first_pieces(record, done, file)
+        column == column_after(printed.size, width)
+          and out.so_far() == old out.pending + title_line(record) + wrapped(printed, width, 0)
+      }
+    }
+
+    piece = record.pieces[if record.is_reversed { record.pieces.size - 1 - done } else { done }]
+    prove every file: List<u8> {
+      wraps_on(
+        first_pieces(record, done, file),
+        piece_letters(record, piece.from, piece.to, file),
+        first_pieces(record, done + 1, file),
+        width,
+        0,
+      )
+    } by {
+      next_piece(record, done, piece, width, file)
+    }
+
+    write_piece(record, piece, width, job, edit column, edit out)
   }
 
   if column > 0 { out.add("\n") }
@@ -216,13 +237,61 @@ fn write_piece(
   edit column: Size,
   edit out: Output,
 ) {
-  var left = piece.span_in(record.sequence)
+  require width == 0 or column < width
+  claim if succeeds {
+    column == column_after(old column + piece.to - piece.from, width)
+  }
+
+  claim every file: List<u8> {
+    if succeeds and copy_reads_as(file) {
+      out.so_far()
+        == old out.pending
+          + wrapped(piece_letters(record, piece.from, piece.to, file), width, old column)
+    }
+  }
+
+  claim every file: List<u8> {
+    if fails StaleIndex(_) and copy_reads_as(file) {
+      not record.sequence.is_laid_out(file, piece.span_in(record.sequence))
+    }
+  }
+
+  sequence = record.sequence
+  span = piece.span_in(sequence)
+  var left = span
+  spec var done: Int = 0
   while left.size() > 0 {
+    invariant span.from <= left.from and left.to <= span.to
+    invariant if record.is_reversed { left.from == span.from } else { left.to == span.to }
+    invariant piece.to - piece.from - done
+      == sequence.places_before(left.to) - sequence.places_before(left.from)
+    invariant done >= 0 and column == column_after(old column + done, width)
+    invariant every file: List<u8> {
+      if copy_reads_as(file) {
+        out.so_far()
+          == old out.pending + wrapped(first_letters(record, piece, done, file), width, old column)
+      }
+    }
+
     (chunk, rest) = split_chunk(left, record.is_reversed)
-    var letters = read_letters(record.sequence, chunk, job)
-    if record.is_reversed { letters = records.reverse_complement(letters) }
+    letters = read_letters(record, chunk, job)
+    spec from = sequence.places_before(chunk.from)
+    prove every file: List<u8> {
+      wraps_on(
+        first_letters(record, piece, done, file),
+        piece_letters(record, from, from + letters.size, file),
+        first_letters(record, piece, done + letters.size, file),
+        width,
+        old column,
+      )
+    } by {
+      next_letters(record, piece, done, from, letters.size, width, old column, file)
+    }
+
+    proof columns_add_up(old column + done, letters.size, width)
     out.add(wrap(letters, width, edit column))
     left = rest
+    spec done += letters.size
   }
 }
 
@@ -234,17 +303,19 @@ fn split_chunk(span: Span, is_reversed: Bool) -> (Span, Span) {
   if is_reversed { (high, low) } else { (low, high) }
 }
 
-fn read_letters(sequence: Sequence, chunk: Span, job: Job) -> List<u8> {
-  spec from = sequence.places_before(chunk.from)
-  spec to = sequence.places_before(chunk.to)
+// Returns a chunk's letters as the record prints them.
+fn read_letters(record: Record, chunk: Span, job: Job) -> List<u8> {
+  spec from = record.sequence.places_before(chunk.from)
+  spec to = record.sequence.places_before(chunk.to)
   claim if succeeds { result.size == to - from }
   claim every file: List<u8> {
-    if succeeds and copy_reads_as(file) { result == sequence.letters_in(file, from, to) }
+    if succeeds and copy_reads_as(file) { result == piece_letters(record, from, to, file) }
   } by {
-    fasta.unbroken_is_exact(sequence, file, chunk.from, chunk.to)
+    fasta.unbroken_is_exact(record.sequence, file, chunk.from, chunk.to)
   }
 
-  letters_of(sequence, chunk.from, job.read(chunk))
+  letters = letters_of(record.sequence, chunk.from, job.read(chunk))
+  if record.is_reversed { records.reverse_complement(letters) } else { letters }
 }
 
 // Breaks letters into lines. `column` is how many letters the unfinished line has.
@@ -316,4 +387,70 @@ proof fn wraps_one_line(letters: [u8], width: Size, column: Int) {
     == if width > 0 and column + letters.size == width { letters + ['\n'] } else { letters }
 
   if not letters.is_empty() { wraps_one_line(letters[..letters.size - 1], width, column) }
+}
+
+// The letters at these positions, as the record prints them.
+spec fn piece_letters(record: Record, from: Int, to: Int, file: [u8]) -> [u8] {
+  claim if from <= to { result.size == to - from }
+
+  record.as_printed(record.sequence.letters_in(file, from, to))
+}
+
+// The first `count` letters that are printed of a piece.
+spec fn first_letters(record: Record, piece: Piece, count: Int, file: [u8]) -> [u8] {
+  from = if record.is_reversed { piece.to - count } else { piece.from }
+  piece_letters(record, from, from + count, file)
+}
+
+// The letters of the first `count` pieces that are printed.
+spec fn first_pieces(record: Record, count: Int, file: [u8]) -> [u8] {
+  require 0 <= count <= record.pieces.size
+
+  from = if record.is_reversed { record.pieces.size - count } else { 0 }
+  record.as_printed(joined(record.sequence, record.pieces[from..from + count], file))
+}
+
+// Whether wrapping `first` and then `second` is the same as wrapping `whole`.
+spec fn wraps_on(first: [u8], second: [u8], whole: [u8], width: Size, column: Int) -> Bool {
+  middle = column_after(column + first.size, width)
+  wrapped(whole, width, column) == wrapped(first, width, column) + wrapped(second, width, middle)
+    and column_after(column + whole.size, width) == column_after(middle + second.size, width)
+}
+
+proof fn next_letters(
+  record: Record,
+  piece: Piece,
+  done: Int,
+  from: Int,
+  count: Int,
+  width: Size,
+  column: Int,
+  file: [u8],
+) {
+  require done >= 0, count >= 0, column >= 0
+  require from == if record.is_reversed { piece.to - done - count } else { piece.from + done }
+
+  spec before = first_letters(record, piece, done, file)
+  spec added = piece_letters(record, from, from + count, file)
+  spec whole = first_letters(record, piece, done + count, file)
+  claim wraps_on(before, added, whole, width, column)
+
+  prove whole == before + added
+  wraps_in_pieces(before, added, width, column)
+  columns_add_up(column + done, count, width)
+}
+
+proof fn next_piece(record: Record, done: Int, piece: Piece, width: Size, file: [u8]) {
+  require 0 <= done < record.pieces.size
+  require piece
+    == record.pieces[if record.is_reversed { record.pieces.size - 1 - done } else { done }]
+
+  spec before = first_pieces(record, done, file)
+  spec added = piece_letters(record, piece.from, piece.to, file)
+  spec whole = first_pieces(record, done + 1, file)
+  claim wraps_on(before, added, whole, width, 0)
+
+  prove whole == before + added
+  wraps_in_pieces(before, added, width, 0)
+  columns_add_up(before.size, added.size, width)
 }
