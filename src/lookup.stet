@@ -39,6 +39,9 @@ spec fn is_asked_for(wanted: [Record], request: Request) -> Bool {
 spec fn Request.is_for(self, wanted: [Record], known: index.Index) -> Bool {
   wanted.size == @titles.size + @bed_lines.size
     and every i, title in @titles { regions.is_as_titled(wanted[i], title, known) }
+    and every i, line in @bed_lines {
+      bed.is_as_written(wanted[@titles.size + i], line, known, @bed_options)
+    }
 }
 
 fn Request.resolve(self, known: index.Index) -> List<Record> {
@@ -126,6 +129,9 @@ fn gather(request: Request) -> Gathered {
   claim before cache.open(_, _, _, _) {
     after index.load(_, _) returned _ { Source.confirm returned _ }
   }
+
+  // A bad region or BED line stops the job before it has touched the cache.
+  claim before cache.open(_, _, _, _) { Request.resolve returned _ }
 
   origin = Source.open(request.source_path)
   known = index.load(request.source_path, request.index_path)
