@@ -57,6 +57,6 @@ const complements: List<u8> = List.filled_by(256, byte => {
 pub fn reverse_complement(letters: [u8]) -> List<u8> {
   claim result == letters.map(complement).reversed()
 
-  prove every letter: u8 { complements[letter] == complement(letter) } by { cases letter }
+  prove every letter: u8 { complements[letter] == complement(letter) }
   letters.map(letter => complements[letter]).reversed()
 }
