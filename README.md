@@ -35,17 +35,46 @@ A region is `NAME`, `NAME:FIRST` or `NAME:FIRST-LAST`. Positions count from 1 an
 |-|-|
 | `-c, --cache DIR` | The folder that the jobs share, on a local disk |
 | `-r, --regions FILE` | More regions, one on each line. `-` is standard input |
+| `--bed FILE` | Features from a BED file, as below. `-` is standard input, unless `--regions` has that |
 | `--index FILE` | The index, if it isn't `SOURCE.fai`. `report` takes this too |
 | `-w, --width N` | Letters in a line of output: 60 by default, or 0 for one line |
 | `--block-size SIZE` | For a new copy: 256K by default, or any multiple of 4K up to 1G |
 | `--wait TIME` | Give up if another job holds things up this long, such as `90s`. By default it waits |
 
-It exits with 1 for a bad region or an index that doesn't fit the source, 2 for a bad command line,
-3 for a file that can't be read or written, and 4 if it's worth trying again later.
+It exits with 1 for a bad region or BED line or an index that doesn't fit the source, 2 for a bad
+command line, 3 for a file that can't be read or written, and 4 if it's worth trying again later.
 
 A cache holds one copy of each source, and it or any of its files can be deleted at any time. When a
 source changes, the next job starts a new copy. For several users to share a cache, give them a
 group-writable setgid folder and `umask 002`.
+
+## BED files
+
+This gets a transcript of two exons on the minus strand, with two letters upstream of it:
+
+    printf 'chr1\t1\t12\ttx\t0\t-\t1\t12\t0\t2\t3,4\t0,7\n' > genes.bed
+    fillref get ref.fa --cache cache --bed genes.bed --strand --split --upstream 2
+
+It prints:
+
+    >tx chr1:2-14(-)
+    GGCCAACGT
+
+A line's fields have tabs between them. They begin with a sequence's exact name, START and END, and
+may go on with the feature's name. Positions count from 0, and END isn't included. Blank lines are
+skipped, as are those that begin with `#`, or with `track` or `browser` and a space.
+
+Each line gives one record, in order, after the regions. Its title has its lowest and highest
+positions, flanks included and counted from 1, and then `(-)` if it's reversed.
+
+| Option for BED lines | |
+|-|-|
+| `--strand` | If field 6 is `-`, print the reverse complement of the whole record. It may also be `+`, `.` or missing. IUPAC codes are complemented too, U becomes A, and case is kept |
+| `--split` | Join the exons in fields 10 to 12, if the line has them, and leave the introns unfetched. Exons have to be in order, not empty and not overlapping, and reach from START to END |
+| `--upstream N`, `--downstream N` | Add up to N neighboring letters before or after the feature as it's printed, stopping at the sequence's ends |
+
+If a line breaks these rules, isn't inside a known sequence or would give no letters, nothing is
+fetched or printed, and the message has the number of the first such line.
 
 ## Limits
 
@@ -70,10 +99,14 @@ and timestamps keep their promises is assumed.
 - *Regions.* A region that's accepted has the sequence and the positions that its title spells out.
   `NAME:FIRST-LAST` in plain digits, unless that's itself a name, is accepted just when the sequence
   has those positions.
-- *Output.* A `get` that succeeds prints a record for each region asked for, in order, and nothing
-  else. Each has the letter that the index puts at each of its positions, once and in order, wrapped
-  at the chosen width, however long it is. This is in terms of the bytes read from the copy, and
-  supposes that they don't change meanwhile. Printing only refuses a region whose bytes aren't laid
+- *BED lines.* A line that isn't skipped is accepted just when it keeps the rules above. Its record
+  has the title, strand, exons and flanks that the line and the options spell out. It's never empty,
+  and has no position twice. A job only opens the cache once every region and line is accepted.
+- *Output.* A `get` that succeeds prints a record for each region and then each feature asked for, in
+  order, and nothing else. Each has the letter that the index puts at each position of its pieces,
+  once and in order, or the reverse complement of all those. It's wrapped at the chosen width,
+  straight across joins, however long it is. This is in terms of the bytes read from the copy, and
+  supposes that they don't change meanwhile. Printing only refuses a record whose bytes aren't laid
   out as the index says.
 - *The copy's file.* For every size of source and of block, the header's page, the tally, and all
   the states, checksums and blocks are inside the file, and no two overlap. Writing a state, a block,
@@ -101,7 +134,7 @@ and timestamps keep their promises is assumed.
   the same checksum whenever it's read again.
 - A job has gathered each block that it reads.
 - Each sequence's header, first 1,024 letters and end are where the index says. So is every line
-  break in a region, and the nearest one on each side of it.
+  break in a region or a piece of a feature, and the nearest one on each side of it.
 
 **Only tested**
 - That those steps add up across jobs: the copy's bytes are the source's, the locks keep jobs apart,
@@ -109,7 +142,9 @@ and timestamps keep their promises is assumed.
   processes, and simulated kills, power cuts and failing disks. The known exceptions are under
   "Limits".
 - Reading the command line and the index, and the check of the index against the source.
-- Which stretches of the file a `get` asks to have filled.
+- Splitting a BED file into numbered lines, which of them are skipped, and what's said of the first
+  bad one.
+- Which stretches of the file a `get` asks to have filled, and so that introns are left alone.
 - Making a new copy, reading its header back, and that the header fits in its page. That a job which
   was held up leaves a newer version's copy alone.
 - That a page which is damaged during a job is noticed, and that `--wait` is kept.
