@@ -29,7 +29,8 @@ The owner has accepted the exceptions that README.md lists under "Limits".
   checked against the source's bytes, and may be older than the source.
 - To check the index, a job also needs the blocks at the start and the end of each sequence, and
   those with the line break on each side of each region or piece, flanks included.
-- The source has changed if it has a new size, inode, mtime or ctime, so a `chmod` starts a new copy.
+- The source has changed if it has a new size, inode, mtime or ctime, so a `chmod` starts a new
+  copy.
 - A job that finds the source changed, or the copy damaged or removed, starts over. It tries three
   times in all. One that already has its blocks finishes with the old version.
 - A job that finds damage once it has begun to print stops there, with exit code 3. The next job

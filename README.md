@@ -58,7 +58,7 @@ This gets a transcript of two exons on the minus strand, with two letters upstre
 It prints:
 
     >tx chr1:2-14(-)
-    GGCCAACGT
+    GGCCAAACG
 
 A line's fields have tabs between them. They begin with a sequence's exact name, START and END, and
 may go on with the feature's name. Positions count from 0, and END isn't included. Blank lines are

@@ -9,3 +9,7 @@ diff expected.fai ref.fa.fai
 
 "$PROGRAM" get ref.fa --cache cache chr1:7-12 chr2 > out
 printf '>chr1:7-12\nGTTTGG\n>chr2\nacgt\n' | diff - out
+
+printf 'chr1\t1\t12\ttx\t0\t-\t1\t12\t0\t2\t3,4\t0,7\n' > genes.bed
+"$PROGRAM" get ref.fa --cache cache --bed genes.bed --strand --split --upstream 2 > out
+printf '>tx chr1:2-14(-)\nGGCCAAACG\n' | diff - out
