@@ -1,7 +1,9 @@
 # Notes
 
 ## Open questions
-None.
+- Should `--output` be able to replace the source? The ticket says that FILE is replaced if it's
+  there, but rule 6 says that a job never changes the source. The rule is kept: a FILE that is the
+  source, by any name or link, is refused with exit code 3.
 
 ## Rules that must always hold
 The owner has accepted the exceptions that README.md lists under "Limits".
@@ -16,6 +18,9 @@ The owner has accepted the exceptions that README.md lists under "Limits".
    blocks that it has claimed.
 6. My job fetches only the blocks of its pieces and flanks, and those that the index check needs.
    Introns are otherwise left alone. It never changes the source.
+7. My output file has what it had before, or a whole answer, and never a part of one. That's so
+   even if the job fails or is killed, or other jobs save to the same file.
+8. A saved answer is byte for byte the one that would have been printed.
 
 ## Other rules
 - If any region is bad, nothing is printed. One that goes past its sequence's end is refused.
@@ -44,5 +49,11 @@ The owner has accepted the exceptions that README.md lists under "Limits".
 - The report is about the copy of the source's current version, so a new copy starts from zero. It
   lists only sequences that have letters in the copy.
 - The copying avoided is the bytes of the blocks that a job needed and another job had copied.
-- A job is counted just before it prints. If it can't be within 10 s, or a shorter `--wait`, it
-  warns and answers anyway. A power cut may lose the last jobs' counts.
+- A job is counted just before it prints or saves. If it can't be within 10 s, or a shorter
+  `--wait`, it warns and answers anyway. A power cut may lose the last jobs' counts.
+- A job opens its output file only when it would have begun to print. So a bad request is reported
+  before a bad FILE, and a job that fails before then never opens a named pipe.
+- An output file is on the disk once its job exits with 0. If only the last sync fails, the job exits
+  with 3 though FILE has the whole answer.
+- An output file that's replaced keeps its permissions, and its other hard links keep the old
+  contents. One that's read-only, or is in a read-only folder, is refused.
