@@ -1,5 +1,4 @@
 // Checks records against the file's bytes, and prints them as FASTA.
-import io
 import ./fasta { Sequence, Span }
 import ./fill { Job }
 import ./output { Output }
@@ -154,16 +153,19 @@ spec fn is_laid_out(record: Record, file: [u8]) -> Bool {
   }
 }
 
-// Prints each record. The job has to have their blocks.
-pub fn write(wanted: [Record], width: Size, job: Job) {
-  claim never uses files except [files.read]
+// Passes each record to `send`, a batch at a time. The job has to have their blocks.
+pub fn write<E>(wanted: [Record], width: Size, job: Job, send: fn([u8]) fails E) {
+  claim never uses files except [files.read, send]
 
-  // Whatever the copy holds, all of each record is printed, once and in order, and nothing else is.
+  // Whatever the copy holds, all of each record is sent, once and in order, and nothing else is.
   claim every file: List<u8> {
     if succeeds and copy_reads_as(file) {
-      io.printed() == wanted.flat_map(record => as_fasta(record, width, file))
+      last Output.flush(flushed) returned _
+        and flushed.sent == wanted.flat_map(record => as_fasta(record, width, file))
     }
   }
+
+  claim Output.new.calls.size <= 1
 
   // It only refuses a record that isn't laid out as the index says.
   claim every file: List<u8> {
@@ -180,16 +182,22 @@ pub fn write(wanted: [Record], width: Size, job: Job) {
       }
     }
 
-    write_record(record, width, job, edit out)
+    write_record(record, width, job, edit out, send)
   }
 
-  out.flush()
+  out.flush(send)
 }
 
-fn write_record(record: Record, width: Size, job: Job, edit out: Output) {
+fn write_record<E>(
+  record: Record,
+  width: Size,
+  job: Job,
+  edit out: Output,
+  send: fn([u8]) fails E,
+) {
   claim every file: List<u8> {
     if succeeds and copy_reads_as(file) {
-      out.so_far() == old out.pending + as_fasta(record, width, file)
+      out.so_far() == old out.so_far() + as_fasta(record, width, file)
     }
   }
 
@@ -197,7 +205,7 @@ fn write_record(record: Record, width: Size, job: Job, edit out: Output) {
     if fails StaleIndex(_) and copy_reads_as(file) { not is_laid_out(record, file) }
   }
 
-  out.add(concat([">", record.title, "\n"]))
+  out.add(concat([">", record.title, "\n"]), send)
   var column: Size = 0
   for done in 0..record.pieces.size {
     invariant width == 0 or column < width
@@ -205,7 +213,7 @@ fn write_record(record: Record, width: Size, job: Job, edit out: Output) {
       if copy_reads_as(file) {
         printed = first_pieces(record, done, file)
         column == column_after(printed.size, width)
-          and out.so_far() == old out.pending + title_line(record) + wrapped(printed, width, 0)
+          and out.so_far() == old out.so_far() + title_line(record) + wrapped(printed, width, 0)
       }
     }
 
@@ -222,20 +230,21 @@ fn write_record(record: Record, width: Size, job: Job, edit out: Output) {
       next_piece(record, done, piece, width, file)
     }
 
-    write_piece(record, piece, width, job, edit column, edit out)
+    write_piece(record, piece, width, job, edit column, edit out, send)
   }
 
-  if column > 0 { out.add("\n") }
+  if column > 0 { out.add("\n", send) }
 }
 
 // `column` is how many letters the unfinished line has, so lines are wrapped straight across joins.
-fn write_piece(
+fn write_piece<E>(
   record: Record,
   piece: Piece,
   width: Size,
   job: Job,
   edit column: Size,
   edit out: Output,
+  send: fn([u8]) fails E,
 ) {
   require width == 0 or column < width
   claim if succeeds {
@@ -245,7 +254,7 @@ fn write_piece(
   claim every file: List<u8> {
     if succeeds and copy_reads_as(file) {
       out.so_far()
-        == old out.pending
+        == old out.so_far()
           + wrapped(piece_letters(record, piece.from, piece.to, file), width, old column)
     }
   }
@@ -269,7 +278,7 @@ fn write_piece(
     invariant every file: List<u8> {
       if copy_reads_as(file) {
         out.so_far()
-          == old out.pending + wrapped(first_letters(record, piece, done, file), width, old column)
+          == old out.so_far() + wrapped(first_letters(record, piece, done, file), width, old column)
       }
     }
 
@@ -289,7 +298,7 @@ fn write_piece(
     }
 
     proof columns_add_up(old column + done, letters.size, width)
-    out.add(wrap(letters, width, edit column))
+    out.add(wrap(letters, width, edit column), send)
     left = rest
     spec done += letters.size
   }

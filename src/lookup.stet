@@ -8,6 +8,7 @@ import ./blocks { BlockSize }
 import ./cache
 import ./fill { Job }
 import ./index
+import ./output { Output }
 import ./records { Record }
 import ./regions
 import ./source { Source }
@@ -62,7 +63,17 @@ pub fn print_regions(request: Request) {
     is_asked_for(wanted, request) and width == request.width
   }
 
-  claim never uses Stdout except [answer.write]
+  // Each batch of it is printed once, before the next is taken, and nothing else is.
+  claim before output.print(batch) {
+    last Output.take_batch returned taken
+      and batch == taken
+      and output.print.calls.size + 1 == Output.take_batch.calls.size
+  }
+
+  claim after Output.take_batch(_) returned _ { output.print called }
+  claim if succeeds { output.print never failed }
+  claim never uses Output.take_batch except [answer.write]
+  claim never uses Stdout except [output.print]
 
   // These are the only ways to fetch a block or to mark one, so their claims cover the command.
   claim never uses Source.read except [fill.copy_batch]
@@ -88,7 +99,7 @@ pub fn print_regions(request: Request) {
   ]
 
   Gathered { job, wanted } = gather_with_retries(request)
-  answer.write(wanted, request.width, job)
+  answer.write(wanted, request.width, job, output.print)
 }
 
 fn gather_with_retries(request: Request) -> Gathered {
