@@ -1,7 +1,7 @@
 // The index command, for a source that came without an index. It takes the file in pieces, since
 // one line may be a whole chromosome.
-import io
 import ./fasta { Span }
+import ./output
 import ./source { Source }
 
 const piece_bytes = 1 << 20
@@ -35,8 +35,9 @@ type Indexer {
   line_offset: Int = 0,
 }
 
-pub fn print_index(source_path: Path) {
-  claim never uses files except [files.read]
+// With an `output_path`, it saves the index there instead.
+pub fn print_index(source_path: Path, output_path: Path?) {
+  claim never uses files except [files.read, output.save]
 
   origin = Source.open(source_path)
   size = origin.stamp.size
@@ -47,7 +48,7 @@ pub fn print_index(source_path: Path) {
 
   origin.confirm()
   text = indexer.finish()
-  io.with_stdout(add => add(text))
+  output.deliver(output_path, send => send(text))
 }
 
 fn Indexer.add(edit self, piece: [u8]) {

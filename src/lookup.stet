@@ -52,7 +52,8 @@ fn Request.resolve(self, known: index.Index) -> List<Record> {
     + @bed_lines.map(line => bed.resolve(known, line, @bed_options))
 }
 
-pub fn print_regions(request: Request) {
+// With an `output_path`, it saves the answer there instead.
+pub fn print_regions(request: Request, output_path: Path?) {
   // Nothing is printed until every block is in one copy, and nothing is fetched from then on.
   claim before answer.write(_, _, _) { last gather_blocks returned _ }
   claim before Source.read(_, _) { answer.write never called }
@@ -63,17 +64,20 @@ pub fn print_regions(request: Request) {
     is_asked_for(wanted, request) and width == request.width
   }
 
-  // Each batch of it is printed once, before the next is taken, and nothing else is.
+  // Unless it's saved, each batch is printed once, before the next is taken, and nothing else is.
   claim before output.print(batch) {
     last Output.take_batch returned taken
       and batch == taken
       and output.print.calls.size + 1 == Output.take_batch.calls.size
   }
 
-  claim after Output.take_batch(_) returned _ { output.print called }
+  claim if output_path is none {
+    after Output.take_batch(_) returned _ { output.print called }
+  }
+
   claim if succeeds { output.print never failed }
   claim never uses Output.take_batch except [answer.write]
-  claim never uses Stdout except [output.print]
+  claim never uses Stdout except [output.print, output.save]
 
   // These are the only ways to fetch a block or to mark one, so their claims cover the command.
   claim never uses Source.read except [fill.copy_batch]
@@ -96,10 +100,11 @@ pub fn print_regions(request: Request) {
     SparseCopy.set_state,
     SparseCopy.write_block,
     SparseCopy.count_job,
+    output.save,
   ]
 
   Gathered { job, wanted } = gather_with_retries(request)
-  answer.write(wanted, request.width, job, output.print)
+  output.deliver(output_path, send => answer.write(wanted, request.width, job, send))
 }
 
 fn gather_with_retries(request: Request) -> Gathered {

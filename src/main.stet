@@ -10,6 +10,7 @@ import ./fill
 import ./index
 import ./indexer
 import ./lookup
+import ./output
 import ./regions
 import ./report
 import ./source
@@ -19,7 +20,7 @@ import ./sparse
 type Command =
   | get(source: cli.File, region: List<Text>, Get)  // print regions, such as chr1:100-200, as FASTA
   | report(source: cli.File, Report)  // show coverage, the copying avoided and recovered blocks
-  | index(source: cli.File)  // read the whole source, and print its .fai index
+  | index(source: cli.File, Index)  // read the whole source, and print its .fai index
 
 data Get {
   cache: cli.File,  // the local folder that the jobs share
@@ -30,6 +31,7 @@ data Get {
   split: Bool,  // print only a feature's exons, joined
   upstream: Flank?,  // letters to add before each feature
   downstream: Flank?,  // letters to add after each feature
+  output: cli.FileOrDash?,  // save the answer as this file, whole or not at all
   width: Size = 60,  // letters in a line of output, or 0 for one line
   block_size: BlockOption = BlockOption { bytes: 256 << 10 },  // for a new copy
   wait: Duration?,  // give up after waiting this long for another job, such as 90s
@@ -40,8 +42,13 @@ data Report {
   index: cli.File?,  // the source's index, if it isn't SOURCE.fai
 }
 
+data Index {
+  output: cli.FileOrDash?,  // save the index as this file, whole or not at all
+}
+
 Command is cli.Cli
 Report is cli.Cli { cache as "-c --cache DIR" }
+Index is cli.Cli { output as "-o --output FILE" }
 
 Get is cli.Cli {
   cache as "-c --cache DIR"
@@ -49,6 +56,7 @@ Get is cli.Cli {
   bed as "--bed FILE"
   upstream as "--upstream N"
   downstream as "--downstream N"
+  output as "-o --output FILE"
   width as "-w --width N"
   block_size as "--block-size SIZE"
 }
@@ -128,7 +136,7 @@ fn get(source_path: Path, operands: [Text], options: Get) {
     List<bed.Line>()
   }
 
-  lookup.print_regions(lookup.Request {
+  request = lookup.Request {
     source_path,
     index_path: options.index?.path(),
     cache_folder: options.cache.path(),
@@ -143,13 +151,15 @@ fn get(source_path: Path, operands: [Text], options: Get) {
     width: options.width,
     block_size: options.block_size.bytes,
     patience: options.wait else forever,
-  })
+  }
+
+  lookup.print_regions(request, options.output?.file()?.path())
 }
 
 fn run() {
   match cli.read<Command>("fillref") {
     :get(file, titles, options) => get(file.path(), titles, options)
-    :index(file) => indexer.print_index(file.path())
+    :index(file, options) => indexer.print_index(file.path(), options.output?.file()?.path())
     :report(file, options) =>
       report.print_report(file.path(), options.index?.path(), options.cache.path())
   }
@@ -173,6 +183,7 @@ fn main() -> u8 {
       sparse.Removed(_) => stop(:try_later, "the local copy keeps being removed")
       sparse.Damaged(_) => stop(:file_error, "the local copy is damaged")
       sparse.Unsaved(e) => stop(:file_error, "the local copy couldn't be saved: {e.cause}")
+      output.Unsaved(e) => stop(:file_error, "the answer couldn't be saved as {e.cause}")
       io.Error(e) => stop(if e.reason == :busy { :try_later } else { :file_error }, "{e}")
     }
   }

@@ -1,10 +1,11 @@
 // These tests run the real main on a simulated machine.
+import file_details
 import sim
 import system
 import tasks
 import server/scenarios {
-  CommandResult, HostProcess, becomes_true, start_command, main_host, power_loss, read_file_bytes,
-  run_command, set_disk_fault, wait, write_file,
+  CommandResult, HostProcess, becomes_true, start_command, main_host, power_loss, read_file,
+  read_file_bytes, run_command, set_disk_fault, wait, write_file,
 }
 import ./genomes { Genome, Transcript, sample }
 
@@ -926,5 +927,125 @@ test "a BED job waits for another job's blocks, and takes them over if it dies" 
       == refused(4, "gave up waiting for blocks that another job is copying")
     stuck.signal(:kill)
     expect run_transcript() == printed(sample().spliced(sample_transcript()))
+  })
+}
+
+// Saving an answer
+
+const old_answer =
+  ">old\nTTTTTTTTTTTTTTTTTTTTTTTTTTTTTTTTTTTTTTTTTTTTTTTTTTTTTTTTTTTTTTTTTTTTTTTT\n"
+
+fn names_in(folder: Path) -> List<Text> {
+  main_host().run_function(() => io.list_names(folder) catch e { panic("{e}") })
+}
+
+test "a saved answer is the one that would have been printed" with scenarios {
+  with_genome(sample(), () => {
+    if each(false, true) { write_file("out.fa", old_answer) }
+    write_file("tx.bed", sample_transcript().bed_line())
+    write_file("empty.bed", "")
+
+    // The second takes several batches.
+    arguments = each(
+      "chr1:7-12",
+      "chr1 chr2 chr1 chr2 chr1 -w 1",
+      "--bed tx.bed --strand --split",
+      "--bed empty.bed",
+    )
+    expected = run_get(arguments).stdout
+    expect run_get("{arguments} {each("-o", "--output")} out.fa") == printed("")
+    expect read_file("out.fa") == expected
+    expect run_get("{arguments} -o -") == printed(expected)
+  })
+}
+
+test "a request that can't be answered leaves the output file as it was" with scenarios {
+  with_small_reference(() => {
+    if each(false, true) { write_file("out.fa", old_answer) }
+    (contents, names) = (read_file("out.fa"), names_in("."))
+    outcome = run_get("-o {each("out.fa", "nowhere/out.fa")} chr1:1-4 chr1:20-27")
+    expect outcome.exit_code == 1 and outcome.stderr.contains("chr1:20-27")
+    expect outcome == run_get("chr1:1-4 chr1:20-27")
+    expect read_file("out.fa") == contents and names_in(".") == names
+  })
+}
+
+fn unsaved(file: Str, reason: Str) -> CommandResult {
+  refused(3, "the answer couldn't be saved as \"{file}\": {reason}")
+}
+
+test "an answer that can't be saved says why, and names the file" with scenarios {
+  with_genome(sample(), () => {
+    expect run_get("chr1 -o nowhere/out.fa") == unsaved("nowhere/out.fa", "no such file or folder")
+    expect run_get("chr1 -o cache") == unsaved("cache", "it's a folder")
+
+    write_file("out.fa", old_answer)
+    names = names_in(".")
+    main_host().edit_disk(disk => { disk.free_bytes = 5000 })
+    expect run_get("{"chr1 ".repeat(each(1, 20))} -o out.fa")
+      == unsaved("out.fa", "the disk is full")
+    expect read_file("out.fa") == old_answer
+    expect names_in(".") == names
+  })
+}
+
+test "a link to the output file is followed, and stays a link" with scenarios {
+  with_small_reference(() => {
+    write_file("results/{each("out.fa", "other.fa")}", old_answer)
+    as_other_program(() => file_details.make_symlink("results/out.fa", "link"))
+    expect run_get("chr1:7-12 -o link") == printed("")
+    expect read_file("results/out.fa") == ">chr1:7-12\nAGTTGA\n"
+    as_other_program(() => {
+      expect io.real_path("link") == io.real_path("results/out.fa")
+    })
+  })
+}
+
+test "an answer can be sent to /dev/null" with scenarios {
+  with_small_reference(() => { expect run_get("-o /dev/null chr1:7-12") == printed("") })
+}
+
+test "a saved answer and its saved index can be the next job's source" with scenarios {
+  scenarios.run(main, autostart: false, () => {
+    write_file("ref.fa", ">chr1 demo\nAACCGTAG\nTTGACCAT\nNNacgtta\nGC\n>chr2\nGGATC\n")
+    write_file("out.fa", old_answer)
+    expect run_command("index ref.fa -o ref.fa.fai") == printed("")
+    line = "chr1\t1\t24\ttx\t0\t-\t1\t24\t0\t3\t3,4,2,\t0,6,21,"
+    expect run_bed("--output out.fa -w 4 --strand --split chr2", [line]) == printed("")
+    expect run_get("-o out.fa chr1:1-4 chr1:20-27").exit_code == 1
+
+    expect run_command("index out.fa --output out.fa.fai") == printed("")
+    expect run_command("get out.fa -c cache -o - tx chr2")
+      == printed(">tx\ntaCAACGGT\n>chr2\nGGATC\n")
+    expect run_command("index out.fa -o -") == printed("chr2\t5\t6\t4\t5\ntx\t9\t30\t4\t5\n")
+    expect read_file("out.fa.fai") == "chr2\t5\t6\t4\t5\ntx\t9\t30\t4\t5\n"
+  })
+}
+
+test "an index that can't be made or saved leaves the old one" with scenarios {
+  with_genome(sample(), () => {
+    expect run_command("index ref.fa -o nowhere/i")
+      == unsaved("nowhere/i", "no such file or folder")
+    write_file("ref.fa", ">a\nA\n>a\nC\n")
+    expect run_command("index ref.fa -o ref.fa.fai")
+      == refused(1, "line 3 of the source: an earlier sequence has the same name")
+    expect read_file("ref.fa.fai") == sample().files().1
+  })
+}
+
+test "a job finds a whole index at any moment while it's being made again" with scenarios {
+  with_genome(sample(), () => {
+    operation = each(1..=50)
+    (paused, other) = sim.pause_at_file_operation(
+      operation,
+      longest_pause,
+      () => run_command("index ref.fa -o ref.fa.fai"),
+      _ => {
+        expect run_get("chr2:1-9") == printed(sample().record("chr2", 1, 9))
+      },
+    )
+
+    if operation == 50 { expect other is none }  // So no operation was left out.
+    expect paused == printed("")
   })
 }

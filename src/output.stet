@@ -1,7 +1,17 @@
-// An answer on its way out, which is gathered into batches for whatever prints it.
+// An answer on its way out: gathered into batches, and then printed or saved.
 import io
 
 const batch_bytes = 64 << 10
+
+// The answer couldn't be saved. `cause` names the file as the user did.
+pub data Unsaved { cause: io.Error }
+
+fn unsaved(path: Path, cause: io.Error) -> Unsaved {
+  Unsaved { cause: io.error(path, cause.reason) }
+}
+
+// Carries a failure to read the answer out through a save, so that it isn't blamed on the file.
+data Unread { cause: io.Error }
 
 // `sent` is all of the batches that have been taken, in order.
 pub unique type Output { pub readonly pending: List<u8>, pub readonly sent: ProofOnly<List<u8>> }
@@ -32,8 +42,31 @@ fn Output.take_batch(edit self) -> List<u8> {
   replace(edit @pending, [])
 }
 
-pub fn print(batch: [u8]) {
+// Prints the batches that `fill` sends, or saves them if there's a `destination`.
+pub fn deliver<E>(
+  destination: Path?,
+  fill: fn(fn([u8]) fails io.Error | Unsaved) fails E | io.Error | Unsaved,
+) fails E | io.Error | Unsaved {
+  if destination is some(path) { save(path, fill) } else { fill(print) }
+}
+
+fn print(batch: [u8]) {
   claim if succeeds { io.printed() == batch }
 
   io.with_stdout(add => add(batch))
+}
+
+fn save<E>(path: Path, fill: fn(fn([u8]) fails io.Error | Unsaved) fails E | io.Error | Unsaved)
+    fails E | io.Error | Unsaved {
+  io.save_or_print(path, add => {
+    fill(batch => add(batch) catch cause { fail unsaved(path, cause) }) catch io.Error(cause) {
+      fail Unread { cause }
+    }
+  }) catch failure {
+    match failure {
+      io.Error(cause) => fail unsaved(path, cause)
+      Unread(unread) => fail unread.cause
+      else => fail failure
+    }
+  }
 }
