@@ -48,7 +48,7 @@ pub fn print_index(source_path: Path, output_path: Path?) {
 
   origin.confirm()
   text = indexer.finish()
-  output.deliver(output_path, send => send(text))
+  output.deliver(output_path, source_path, send => send(text))
 }
 
 fn Indexer.add(edit self, piece: [u8]) {

@@ -104,7 +104,11 @@ pub fn print_regions(request: Request, output_path: Path?) {
   ]
 
   Gathered { job, wanted } = gather_with_retries(request)
-  output.deliver(output_path, send => answer.write(wanted, request.width, job, send))
+  output.deliver(
+    output_path,
+    request.source_path,
+    send => answer.write(wanted, request.width, job, send),
+  )
 }
 
 fn gather_with_retries(request: Request) -> Gathered {

@@ -1049,3 +1049,18 @@ test "a job finds a whole index at any moment while it's being made again" with 
     expect paused == printed("")
   })
 }
+
+test "an answer never replaces its source, by any name" with scenarios {
+  with_genome(sample(), () => {
+    as_other_program(() => {
+      file_details.make_symlink("ref.fa", "link")
+      file_details.make_hard_link("ref.fa", "twin")
+    })
+
+    command = each(get_command("chr1"), "index ref.fa", "index link")
+    file = each("ref.fa", "./ref.fa", "link", "twin")
+    expect run_command("{command} -o {file}")
+      == refused(3, "the answer can't be saved as {file}, which is the source")
+    expect read_file("ref.fa") == sample().files().0
+  })
+}

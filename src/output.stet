@@ -10,6 +10,9 @@ fn unsaved(path: Path, cause: io.Error) -> Unsaved {
   Unsaved { cause: io.error(path, cause.reason) }
 }
 
+// The file that the user named is the source, which a job never changes.
+pub data IsSource { path: Path }
+
 // Carries a failure to read the answer out through a save, so that it isn't blamed on the file.
 data Unread { cause: io.Error }
 
@@ -45,9 +48,13 @@ fn Output.take_batch(edit self) -> List<u8> {
 // Prints the batches that `fill` sends, or saves them if there's a `destination`.
 pub fn deliver<E>(
   destination: Path?,
+  source_path: Path,
   fill: fn(fn([u8]) fails io.Error | Unsaved) fails E | io.Error | Unsaved,
-) fails E | io.Error | Unsaved {
-  if destination is some(path) { save(path, fill) } else { fill(print) }
+) fails E | io.Error | Unsaved | IsSource {
+  path = destination else return fill(print)
+  is_source = io.is_same_file(path, source_path) catch cause { fail unsaved(path, cause) }
+  if is_source { fail IsSource { path } }
+  save(path, fill)
 }
 
 fn print(batch: [u8]) {
