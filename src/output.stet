@@ -1,4 +1,5 @@
 // An answer on its way out: gathered into batches, and then printed or saved.
+import file_changes
 import io
 
 const batch_bytes = 64 << 10
@@ -65,7 +66,7 @@ fn print(batch: [u8]) {
 
 fn save<E>(path: Path, fill: fn(fn([u8]) fails io.Error | Unsaved) fails E | io.Error | Unsaved)
     fails E | io.Error | Unsaved {
-  io.save_or_print(path, add => {
+  write_file(path, add => {
     fill(batch => add(batch) catch cause { fail unsaved(path, cause) }) catch io.Error(cause) {
       fail Unread { cause }
     }
@@ -75,5 +76,16 @@ fn save<E>(path: Path, fill: fn(fn([u8]) fails io.Error | Unsaved) fails E | io.
       Unread(unread) => fail unread.cause
       else => fail failure
     }
+  }
+}
+
+fn write_file<E>(path: Path, fill: fn(fn([u8]) fails io.Error) fails E | io.Error)
+    fails E | io.Error {
+  // `save_or_print` refuses some devices, such as /dev/zero or a link to /dev/null.
+  if io.stat(path)?.kind == :char_device {
+    device = file_changes.create(path, durable: false)
+    fill(batch => device.add(batch))
+  } else {
+    io.save_or_print(path, fill)
   }
 }
