@@ -1064,3 +1064,99 @@ test "an answer never replaces its source, by any name" with scenarios {
     expect read_file("ref.fa") == sample().files().0
   })
 }
+
+// Arguments for an answer of several batches, and that answer.
+fn long_answer(name: Str) -> (Text, Text) {
+  ("{name}:1-12000 ".repeat(4) + "-w 1", sample().record(name, 1, 12_000, 1).repeat(4))
+}
+
+test "whatever fails, the output file is as it was or has the whole answer" with scenarios {
+  set_time_limit(120s)
+  with_genome(sample(), () => {
+    (arguments, records) = long_answer("chr1")
+    expect run_get(arguments) == printed(records)
+    (command, whole) = each((get_command(arguments), records), ("index ref.fa", sample().files().1))
+    if each(false, true) { write_file("out", old_answer) }
+    before = read_file("out")
+
+    outcome = simulate(() => run_command("{command} -o out"))
+    if each(false, true) { power_loss() }
+    expect outcome.stdout == ""
+    expect read_file("out") == whole or (outcome.exit_code != 0 and read_file("out") == before)
+    expect run_command("{command} -o out").exit_code == 0 and read_file("out") == whole
+  })
+}
+
+test "whichever change to the disk fails, no temporary file is left" with scenarios {
+  set_time_limit(120s)
+  with_genome(sample(), () => {
+    (arguments, whole) = long_answer("chr1")
+    expect run_get(arguments) == printed(whole)
+    write_file("results/out.fa", old_answer)
+    passing = each(0..=15)
+    main_host().edit_disk(disk => { disk.failing_changes = [passing] })
+    outcome = run_get("{arguments} -o results/out.fa")
+
+    if passing == 15 { expect outcome == printed("") }  // So no change was left out.
+    if outcome.exit_code == 0 {
+      expect read_file("results/out.fa") == whole
+    } else {
+      expect outcome.exit_code == 3
+      expect [old_answer, whole].any(allowed => read_file("results/out.fa") == allowed)
+    }
+
+    expect names_in("results") == ["out.fa"]
+  })
+}
+
+test "whenever a block is damaged, no part of an answer is saved" with scenarios {
+  set_time_limit(120s)
+  with_genome(sample(), () => {
+    (arguments, whole) = long_answer("chr1")
+    expect run_get(arguments) == printed(whole)
+    name = copy_name() else panic("no copy")
+    write_file("results/out.fa", old_answer)
+    operation = each(1..=100)
+    (paused, other) = sim.pause_at_file_operation(
+      operation,
+      longest_pause,
+      () => run_get("{arguments} -o results/out.fa"),
+      _ => as_other_program(() => io.open_to_write(system.any_path(name)).write_at(25_000, "X")),
+    )
+
+    if operation == 100 { expect other is none }  // So no operation was left out.
+    if paused.exit_code == 0 {
+      expect read_file("results/out.fa") == whole
+    } else {
+      expect paused == refused(3, "the local copy is damaged")
+      expect read_file("results/out.fa") == old_answer
+    }
+
+    expect names_in("results") == ["out.fa"]
+  })
+}
+
+test "however two jobs that save to one file overlap, it has a whole answer" with scenarios {
+  set_time_limit(120s)
+  with_genome(sample(), () => {
+    ((first, first_answer), (second, second_answer)) = (long_answer("chr1"), long_answer("chr2"))
+    expect run_get("chr1 chr2").exit_code == 0
+    write_file("results/out.fa", old_answer)
+    operation = each(1..=100)
+    (paused, other) = sim.pause_at_file_operation(
+      operation,
+      longest_pause,
+      () => run_get("{first} -o results/out.fa"),
+      _ => {
+        expect [old_answer, first_answer].any(allowed => read_file("results/out.fa") == allowed)
+        expect run_get("{second} -o results/out.fa").exit_code == 0
+        expect read_file("results/out.fa") == second_answer
+      },
+    )
+
+    if operation == 100 { expect other is none }  // So no operation was left out.
+    expect paused == printed("")
+    expect [first_answer, second_answer].any(whole => read_file("results/out.fa") == whole)
+    expect names_in("results") == ["out.fa"]
+  })
+}
