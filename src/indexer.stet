@@ -37,7 +37,8 @@ type Indexer {
 
 // With an `output_path`, it saves the index there instead.
 pub fn print_index(source_path: Path, output_path: Path?) {
-  claim never uses files except [files.read, output.save]
+  claim never uses files except [files.read, output.write_file]
+  claim before output.write_file(path, _) { output.may_write(path, output_path, source_path) }
 
   origin = Source.open(source_path)
   size = origin.stamp.size

@@ -55,29 +55,19 @@ fn Request.resolve(self, known: index.Index) -> List<Record> {
 // With an `output_path`, it saves the answer there instead.
 pub fn print_regions(request: Request, output_path: Path?) {
   // Nothing is printed until every block is in one copy, and nothing is fetched from then on.
-  claim before answer.write(_, _, _) { last gather_blocks returned _ }
-  claim before Source.read(_, _) { answer.write never called }
+  claim before deliver(_, _, _, _, _) { last gather_blocks returned _ }
+  claim before Source.read(_, _) { deliver never called }
 
   // It prints once, and what it prints is what was asked for.
-  claim if succeeds { answer.write.calls.size == 1 and answer.write never failed }
-  claim before answer.write(wanted, width, _) {
-    is_asked_for(wanted, request) and width == request.width
+  claim if succeeds { deliver.calls.size == 1 and deliver never failed }
+  claim before deliver(wanted, width, _, destination, source_path) {
+    is_asked_for(wanted, request)
+      and width == request.width
+      and destination == output_path
+      and source_path == request.source_path
   }
 
-  // Unless it's saved, each batch is printed once, before the next is taken, and nothing else is.
-  claim before output.print(batch) {
-    last Output.take_batch returned taken
-      and batch == taken
-      and output.print.calls.size + 1 == Output.take_batch.calls.size
-  }
-
-  claim if output_path is none {
-    after Output.take_batch(_) returned _ { output.print called }
-  }
-
-  claim if succeeds { output.print never failed }
-  claim never uses Output.take_batch except [answer.write]
-  claim never uses Stdout except [output.print, output.save]
+  claim never uses Stdout except [deliver]
 
   // These are the only ways to fetch a block or to mark one, so their claims cover the command.
   claim never uses Source.read except [fill.copy_batch]
@@ -100,15 +90,48 @@ pub fn print_regions(request: Request, output_path: Path?) {
     SparseCopy.set_state,
     SparseCopy.write_block,
     SparseCopy.count_job,
-    output.save,
+    deliver,
   ]
 
   Gathered { job, wanted } = gather_with_retries(request)
-  output.deliver(
-    output_path,
-    request.source_path,
-    send => answer.write(wanted, request.width, job, send),
-  )
+  deliver(wanted, request.width, job, output_path, request.source_path)
+}
+
+fn deliver(wanted: [Record], width: Size, job: Job, destination: Path?, source_path: Path) {
+  // The same batches are made, wherever they go.
+  claim if succeeds { answer.write.calls.size == 1 and answer.write never failed }
+  claim before answer.write(written, written_width, _) {
+    written == wanted and written_width == width
+  }
+
+  claim never uses Output.take_batch except [answer.write]
+  claim never uses Source.read
+
+  // Unless they're saved, each is printed once, before the next is taken. Nothing else is.
+  claim before output.print(batch) {
+    destination is none
+      and last Output.take_batch returned taken
+      and batch == taken
+      and output.print.calls.size + 1 == Output.take_batch.calls.size
+  }
+
+  claim if destination is none {
+    after Output.take_batch(_) returned _ { output.print called }
+  }
+
+  claim if succeeds { output.print never failed }
+
+  // It only saves to the file that was named, and never over the source.
+  claim before output.write_file(path, _) { output.may_write(path, destination, source_path) }
+  claim never uses files except [files.read, output.write_file]
+  claim never uses Stdout except [output.print, output.write_file]
+
+  output.deliver(destination, source_path, send => {
+    // A save is only told that the answer is complete if it is.
+    claim if succeeds { answer.write returned _ }
+
+    answer.write(wanted, width, job, send)
+  })
 }
 
 fn gather_with_retries(request: Request) -> Gathered {

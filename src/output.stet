@@ -46,6 +46,11 @@ fn Output.take_batch(edit self) -> List<u8> {
   replace(edit @pending, [])
 }
 
+// Whether this is the file that the user named, and it has been seen not to be the source.
+pub spec fn may_write(path: Path, destination: Path?, source_path: Path) -> Bool {
+  destination == path and io.is_same_file(path, source_path) returned false
+}
+
 // Prints the batches that `fill` sends, or saves them if there's a `destination`.
 pub fn deliver<E>(
   destination: Path?,
@@ -81,6 +86,20 @@ fn save<E>(path: Path, fill: fn(fn([u8]) fails io.Error | Unsaved) fails E | io.
 
 fn write_file<E>(path: Path, fill: fn(fn([u8]) fails io.Error) fails E | io.Error)
     fails E | io.Error {
+  // Anything but a device is left to `save_or_print`, which replaces a file whole or not at all.
+  claim before file_changes.create(opened, _) {
+    opened == path and last io.stat(path) returned some(found) and found.kind == :char_device
+  }
+
+  claim before io.save_or_print(saved, _) { saved == path }
+  claim never uses files except [
+    files.read,
+    io.save_or_print,
+    file_changes.create,
+    io.File.add,
+    fill,
+  ]
+
   // `save_or_print` refuses some devices, such as /dev/zero or a link to /dev/null.
   if io.stat(path)?.kind == :char_device {
     device = file_changes.create(path, durable: false)
