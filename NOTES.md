@@ -4,9 +4,13 @@
 - Should `--output` be able to replace the source? The ticket says that FILE is replaced if it's
   there, but rule 6 says that a job never changes the source. The rule is kept: a FILE that is the
   source, by any name or link, is refused with exit code 3.
+- Should `--output` follow a link that leads out of the cache folder, and write to any device? The
+  ticket makes no exceptions, but that would take `may edit anything` in package.stet, which gives up
+  the guard against links planted in a shared cache. They're refused, as README.md's "Limits" says.
 
 ## Rules that must always hold
-The owner has accepted the exceptions that README.md lists under "Limits".
+The owner has accepted the exceptions that README.md lists under "Limits", apart from the refused
+outputs, which are asked about above.
 
 1. A record has exactly the source's letters for its pieces, across line breaks and block edges,
    joined and reversed as asked, however long it is.
@@ -56,4 +60,4 @@ The owner has accepted the exceptions that README.md lists under "Limits".
 - An output file is on the disk once its job exits with 0. If only the last sync fails, the job exits
   with 3 though FILE has the whole answer.
 - An output file that's replaced keeps its permissions, and its other hard links keep the old
-  contents. One that's read-only, or is in a read-only folder, is refused.
+  contents. It's refused if the user may not write both it and its folder.

@@ -10,7 +10,7 @@ There's no daemon and nothing to set up. It runs on Linux.
 Build it with `stet release -o out/fillref`, and put `out/` on your PATH. Then:
 
     printf '>chr1 demo\nACGTACGT\nTTGGCCAA\nNN\n>chr2\nacgt\n' > ref.fa
-    fillref index ref.fa > ref.fa.fai    # or use the one from samtools faidx
+    fillref index ref.fa -o ref.fa.fai    # or use the one from samtools faidx
     fillref get ref.fa --cache cache chr1:7-12 chr2
     fillref get ref.fa --cache cache chr1:1-4
     fillref report ref.fa --cache cache
@@ -37,6 +37,7 @@ A region is `NAME`, `NAME:FIRST` or `NAME:FIRST-LAST`. Positions count from 1 an
 | `-r, --regions FILE` | More regions, one on each line. `-` is standard input |
 | `--bed FILE` | Features from a BED file, as below. `-` is standard input, unless `--regions` has that |
 | `--index FILE` | The index, if it isn't `SOURCE.fai`. `report` takes this too |
+| `-o, --output FILE` | Save the answer as FILE, as below. `-` is standard output. `index` takes this too |
 | `-w, --width N` | Letters in a line of output: 60 by default, or 0 for one line |
 | `--block-size SIZE` | For a new copy: 256K by default, or any multiple of 4K up to 1G |
 | `--wait TIME` | Give up if another job holds things up this long, such as `90s`. By default it waits |
@@ -47,6 +48,19 @@ command line, 3 for a file that can't be read or written, and 4 if it's worth tr
 A cache holds one copy of each source, and it or any of its files can be deleted at any time. When a
 source changes, the next job starts a new copy. For several users to share a cache, give them a
 group-writable setgid folder and `umask 002`.
+
+## Saving an answer
+
+    fillref get ref.fa --cache cache chr1 -o chr1.fa
+
+The file gets just the bytes that would have been printed. Unlike with `>`, it stays as it was, or
+stays missing, until the answer is complete, even if the job fails or is killed. If several jobs save
+to one file, it ends up with one job's whole answer. A killed job may leave a hidden temporary file
+beside it.
+
+A symbolic link is followed, and stays a link. A pipe, a terminal or a device such as `/dev/null` is
+written to directly. Missing folders aren't made, and the source is never replaced. If the answer
+can't be saved, the job names the file, says why and exits with 3.
 
 ## BED files
 
@@ -89,6 +103,9 @@ fetched or printed, and the message has the number of the first such line.
   then mix old and new blocks. Replacing the source by a rename is safe there too.
 - **A private source needs a private cache folder.** A copy gets the umask's permissions and not the
   source's, so others who can enter the cache folder may be able to read it.
+- **Outputs that are refused.** The limits in package.stet keep `--output` from following a link that
+  is inside the cache folder and leads out of it, since anyone who shares the cache could plant one.
+  The only devices that it writes to are terminals, `/dev/null`, `/dev/zero` and `/dev/full`.
 
 ## How sure it is
 
@@ -108,6 +125,10 @@ and timestamps keep their promises is assumed.
   straight across joins, however long it is. This is in terms of the bytes read from the copy, and
   supposes that they don't change meanwhile. Printing only refuses a record whose bytes aren't laid
   out as the index says.
+- *Saving.* `get` makes those same bytes with `--output`, and only tells the save that they're
+  complete once it has made them all. `get` and `index` save only to the file that was named, after
+  seeing that it isn't the source. Unless they saw that it's a device, they write it only by the
+  standard library's all-or-nothing save.
 - *The copy's file.* For every size of source and of block, the header's page, the tally, and all
   the states, checksums and blocks are inside the file, and no two overlap. Writing a state, a block,
   its checksum or the tally touches nothing else, and each byte of a block is read from where it's
@@ -151,4 +172,8 @@ and timestamps keep their promises is assumed.
 - That a change to the source shows in its stamp, and how long a job pauses to be sure of that. The
   source is changed, and the cache deleted, at each of a job's file operations in turn. It hasn't
   been tried on a network file system.
-- What the report and the index command print. The compiler checks that they write to no file.
+- That the save puts just those bytes in the file, whole or not at all, and what's said if it can't.
+  This uses real kills, pipes and devices, a chromosome of 240 million letters, and a
+  simulated kill, power cut, failing disk or second job at each of a job's file operations.
+- What the report and the index command print. The compiler checks that they write to no file, other
+  than the index's `--output`.
