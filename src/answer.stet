@@ -341,6 +341,8 @@ fn wrap(letters: [u8], width: Size, edit column: Size) -> List<u8> {
   var lines = List<u8>(), done = 0
   while done < letters.size {
     invariant 0 <= done <= letters.size and column == column_after(old column + done, width)
+
+    // The lines so far are the letters that are done, wrapped.
     invariant lines == wrapped(letters[..done], width, old column)
 
     end = if width == 0 { letters.size } else { min(done + width - column, letters.size) }
