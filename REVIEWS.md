@@ -1,0 +1,83 @@
+# Reviews
+
+## 2027-01-07, at d588987
+
+**Tried, and found right.** About 2,000 generated FASTA files (odd names, CR LF, blank lines, lines
+of one letter to a whole sequence) with regions and BED lines, against a separate model, also with
+an old index. About 31,000 real jobs, eight at a time, while jobs were killed, the source was
+rewritten and the cache was damaged or deleted: no wrong letter, and no part of an answer in an
+ordinary output file. 150 jobs saving to one file. Outputs that are links, pipes, terminals or
+oddly named, or whose folder is replaced during the job. A million sequences, 300,000 exons, 240
+million letters on one line, and 24 jobs filling one copy, each in seconds.
+**Not tried:** a network file system, a second user, or a real power cut.
+
+### Bugs
+`ref.fa` is README.md's example, and `big.fa` has a `chr1` of 240 million letters.
+
+1. **`--output` can leave a part of an answer, or the old contents and the new, in a regular file.**
+   It happens when FILE is a link to a file that's also the job's standard output or error.
+
+       echo old > out.fa; ln -s out.fa link.fa
+       fillref get ref.fa -c cache chr2 -o link.fa >> out.fa    # or 2>> out.fa, or with `index`
+
+   - *Right:* `out.fa` has just `>chr2` and `acgt`, as it does with `-o out.fa >> out.fa`. A link is
+     followed, and the file has what it had before or a whole answer (NOTES.md, rules 7 and 8).
+   - *Seen:* exit 0, and `out.fa` has `old`, `>chr2` and `acgt`. With `big.fa` and `chr1`, a kill
+     left `old` and 2 MB of the answer, and a failed write (`ulimit -f 1000`) left 1,024,000 bytes.
+   - *Also* when the file is named by its descriptor. Killing `get big.fa -c cache chr1 -o /dev/fd/3
+     3> out.fa` left the first 1 MB in `out.fa`, and `-o /dev/stdout > out.fa` left 24 MB. If the file
+     behind `/dev/fd/3` isn't empty, it's refused with "access is denied", and not replaced.
+
+2. **A job whose index comes from a pipe can't start over, and blames the request or hangs.**
+
+       fillref get ref.fa -c cache chr2
+       printf X | dd of="$(ls cache/*.sparse)" bs=1 seek=16400 conv=notrunc
+       fillref index ref.fa | fillref get ref.fa -c cache chr2 --index /dev/stdin
+
+   - *Right:* `>chr2` and `acgt`. A job that finds the copy damaged or removed starts over (NOTES.md).
+     It does with `--index ref.fa.fai`, and the piped index works when the cache is sound.
+   - *Seen:* "this job starts over", and then "region chr2: the index has no sequence of this name"
+     and exit 1, which tells a pipeline that a good request is bad. The same with
+     `--index <(zcat ref.fa.fai.gz)`, and when the cache is deleted or the source touched during the
+     job. With a named pipe it hangs, even with `--wait 1s`.
+
+3. **`report` gives an old index's sequences as if they were the source's.** Keep `ref.fa.fai`, and:
+
+       printf '>chr1\nAC\n>chr9\nACGTACGTACGTACGTACGTACGTACGTACGT\n' > ref.fa
+       fillref get ref.fa -c cache chr2     # exit 1, as it should
+       fillref report ref.fa -c cache
+
+   - *Right:* exit 1, for "an index that doesn't fit the source" (README.md), which is "checked
+     against the source's bytes" (NOTES.md). The whole source is in the copy here.
+   - *Seen:* exit 0, with 18 letters of `chr1` and 4 of `chr2` "in the copy", both at 100.0%. The
+     source has 2 letters of `chr1`, and no `chr2`.
+
+4. **A link into a missing folder is refused for the wrong reason.** This one is minor.
+
+       ln -s nowhere/x.fa lost.fa; fillref get ref.fa -c cache chr2 -o lost.fa
+
+   - *Right:* exit 3 with "no such file or folder", as for `-o nowhere/x.fa`. The job has to say why.
+   - *Seen:* exit 3 with "access is denied", after a line that advises removing the link.
+
+### For the owner to decide
+- **A repeated `--bed` or `--regions` drops the earlier file without a word.** `--bed a.bed --bed
+  b.bed` prints only b.bed's features, and exits with 0.
+- **A BED file whose lines end in CR alone is one line.** `chr1⇥0⇥4⇥A␍chr1⇥4⇥8⇥B␍` gives one record
+  and exit 0. If the file begins with a comment, the answer is empty, also with exit 0.
+- **The refused outputs** (NOTES.md's open question) can meet an ordinary user: `--cache . -o
+  results/out.fa` exits with 3 if `results` is a link to a folder elsewhere. The message advises
+  editing package.stet. README.md's list of devices isn't exact, since `/dev/urandom` is written to.
+- **`index` doesn't wait for a writer, as `get` does.** On a half-written source that's still open, it
+  saves an index of that half and exits with 0. Once the source was whole, `get` refused the cut
+  sequence and didn't know the later one, so it gave no wrong letter.
+- **The four accepted limits are as README.md says.** An old index gave another sequence's letters
+  when a hidden header was as long as a line. A write through `mmap` on tmpfs gave old and new letters
+  in one answer, though not on ext4. A 0600 source got a 0644 copy. After a failed sync and a kill,
+  the next job carried on in the same copy.
+
+### What's called proved
+In a scratch copy, each of these slips left every claim proved, so README.md now calls those parts
+only tested: saving the part of an answer made before a read of the copy failed, saving half of each
+batch, leaving a copy in place after its sync failed, asking whether the wrong file has a writer, and
+an index check that refuses good requests. README.md also called every save to anything but a device
+all-or-nothing, which bug 1 disproves.
