@@ -110,7 +110,8 @@ fetched or printed, and the message has the number of the first such line.
 ## How sure it is
 
 The proofs are about what one job does, whatever the system answers. That the kernel's locks, syncs
-and timestamps keep their promises is assumed.
+and timestamps keep their promises is assumed. They don't show that a good request gets an answer:
+that's only tested.
 
 **Proved**
 - *Regions.* A region that's accepted has the sequence and the positions that its title spells out.
@@ -120,60 +121,61 @@ and timestamps keep their promises is assumed.
   has the title, strand, exons and flanks that the line and the options spell out. It's never empty,
   and has no position twice. A job only opens the cache once every region and line is accepted.
 - *Output.* A `get` that succeeds prints a record for each region and then each feature asked for, in
-  order, and nothing else. Each has the letter that the index puts at each position of its pieces,
-  once and in order, or the reverse complement of all those. It's wrapped at the chosen width,
-  straight across joins, however long it is. This is in terms of the bytes read from the copy, and
-  supposes that they don't change meanwhile. Printing only refuses a record whose bytes aren't laid
-  out as the index says.
-- *Saving.* `get` makes those same bytes with `--output`, and only tells the save that they're
-  complete once it has made them all. `get` and `index` save only to the file that was named, after
-  seeing that it isn't the source. Unless they saw that it's a device, they write it only by the
-  standard library's all-or-nothing save.
-- *The copy's file.* For every size of source and of block, the header's page, the tally, and all
-  the states, checksums and blocks are inside the file, and no two overlap. Writing a state, a block,
-  its checksum or the tally touches nothing else, and each byte of a block is read from where it's
-  written. A block's lock is exclusive, and is on its own state.
-- *Fetching.* To fill some stretches of the file, a job goes after the blocks that hold their bytes,
-  and no others. It claims and fetches only blocks that it locked and then found not to be ready,
-  and it never fetches a batch again without claiming its blocks again. It unlocks a block that it
-  has fetched only after marking it.
-- *Marking.* A block is marked ready only after the bytes read from that part of the source were
-  written to it, the source was confirmed, and a sync succeeded.
-- *Reading.* A job takes letters only from blocks that it found or marked ready, then synced, and
-  then compared with their checksums. It prints nothing until it has gathered its blocks, and fetches
-  nothing after that.
-- *Versions.* Confirming the source opens its path afresh, and succeeds only if that file has the
-  size, inode, mtime and ctime that the job began with. A job uses only a copy that's stamped with
-  those. It begins one only after it has paused, and then seen no writer and confirmed the source.
-- *Waiting.* A job holds no block while it waits for other jobs' blocks or for the tally, or when it
-  has gathered its own and goes on to print. One that fails keeps its blocks until it closes the
-  copy. If its sync failed it goes on to discard the copy, which takes no lock. The folder's holder
-  never asks for a block, and never pauses for a source, opens one or fetches from one.
+  order, and nothing else. Each has just the letters at its positions, or their reverse complement,
+  wrapped at the chosen width, however long it is. The letters are those that the index points to in
+  the local copy, supposing that the copy's bytes don't change meanwhile.
+- *Saving.* A `get` that succeeds makes the same bytes with `--output` as without. `get` and `index`
+  save only to the file that was named, after seeing that it isn't the source. That the file then has
+  those bytes, and never a part of them, is only tested.
+- *The copy's file.* It holds a header, the report's counts, and each block with its checksum and its
+  ready mark. At any size, these all fit in the file and no two overlap. Writing a block, a mark or
+  the counts touches nothing else, and a block is read from where it was written. Each block has an
+  exclusive lock of its own.
+- *Fetching.* Given the stretches of the source that it needs, a job goes after the blocks that hold
+  them, and no others. It fetches a block only after locking it and finding that it isn't ready, and
+  unlocks it only after marking it ready.
+- *Marking.* A block is marked ready only after that part of the source was written to it, the source
+  was found unchanged, and a sync to the disk succeeded.
+- *Reading.* A job takes letters only from ready blocks, after syncing the copy and comparing them
+  with their checksums. It prints nothing until it has all of its blocks, and fetches nothing after
+  that.
+- *Versions.* A job finds the source unchanged only if, opened afresh, it has the size, inode, mtime
+  and ctime that the job began with. It uses only a copy that's labeled with those. It begins a new
+  copy only after pausing, and then finding the source unchanged.
+- *Waiting.* A job has no block locked while it waits for other jobs, or when it goes on to print. One
+  that fails keeps its locks until it closes the copy. A job that has locked the cache folder, to
+  make a copy, waits for neither a block nor the source.
 
-**Checked on every run**
-- Each block of an answer matches its checksum before the printing begins, and each page of it has
-  the same checksum whenever it's read again.
-- A job has gathered each block that it reads.
-- Each sequence's header, first 1,024 letters and end are where the index says. So is every line
-  break in a region or a piece of a feature, and the nearest one on each side of it.
+**Checked on every run of `get`**
+- Each block of an answer matches its checksum before the printing begins, and each 4K page of it is
+  checked again whenever it's read.
+- A job reads only blocks that it has checked.
+- For each sequence that's asked for, the header, the first 1,024 letters and the end are where the
+  index says. So is every line break in a region or a piece of a feature, and the nearest one on each
+  side of it.
 
 **Only tested**
 - That those steps add up across jobs: the copy's bytes are the source's, the locks keep jobs apart,
   no block is copied twice, and a dead or failed job's blocks are recovered. This uses real
   processes, and simulated kills, power cuts and failing disks. The known exceptions are under
   "Limits".
+- That an output file gets the whole answer or stays as it was, and what's said if it can't be saved.
+  This uses real kills, pipes and devices, a chromosome of 240 million letters, and a simulated kill,
+  power cut, failing disk or second job at each of a job's file operations. It doesn't hold for a file
+  that's named as `/dev/stdout` or `/dev/fd/N`, or by a link while it's also the job's standard output
+  or error. Such a file can be left with a part of an answer (see REVIEWS.md).
 - Reading the command line and the index, and the check of the index against the source.
 - Splitting a BED file into numbered lines, which of them are skipped, and what's said of the first
   bad one.
-- Which stretches of the file a `get` asks to have filled, and so that introns are left alone.
+- Which stretches of the source a `get` needs, and so that introns are left alone.
 - Making a new copy, reading its header back, and that the header fits in its page. That a job which
   was held up leaves a newer version's copy alone.
-- That a page which is damaged during a job is noticed, and that `--wait` is kept.
-- That a change to the source shows in its stamp, and how long a job pauses to be sure of that. The
-  source is changed, and the cache deleted, at each of a job's file operations in turn. It hasn't
-  been tried on a network file system.
-- That the save puts just those bytes in the file, whole or not at all, and what's said if it can't.
-  This uses real kills, pipes and devices, a chromosome of 240 million letters, and a
-  simulated kill, power cut, failing disk or second job at each of a job's file operations.
+- That damage during a job is noticed, that a copy is thrown away if it's damaged or its sync fails,
+  and that `--wait` is kept.
+- That a change to the source shows in its size, inode or times, and how long a job pauses to be sure
+  of that. The source is changed, and the cache deleted, at each of a job's file operations in turn.
+  It hasn't been tried on a network file system.
+- That no copy is begun while the source is open for writing. Linux only tells this for a file on a
+  local disk, to its owner or root. For any other source, the job relies on a longer pause.
 - What the report and the index command print. The compiler checks that they write to no file, other
   than the index's `--output`.
