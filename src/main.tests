@@ -1160,3 +1160,77 @@ test "however two jobs that save to one file overlap, it has a whole answer" wit
     expect names_in("results") == ["out.fa"]
   })
 }
+
+// The command line
+
+fn with_readme_reference(scene: fn()) {
+  scenarios.run(main, autostart: false, () => {
+    write_file("ref.fa", ">chr1 demo\nACGTACGT\nTTGGCCAA\nNN\n>chr2\nacgt\n")
+    write_file("ref.fa.fai", "chr1\t18\t11\t8\t9\nchr2\t4\t38\t4\t5\n")
+    scene()
+  })
+}
+
+// Returns the spellings of each option that takes a value. They come from the command's help, so
+// that an option which is added later is tried too.
+fn options_with_values(command: Str) -> List<List<Text>> {
+  run_command("{command} --help").stdout.lines().filter_map(line => {
+    words = line.trim().cut_text("  ").0.words().map(word => "{word.trim_suffix(",")}")
+    names = words.filter(word => word.starts_with("-"))
+    if 0 < names.size < words.size and line.trim().starts_with("-") { some(names) } else { none }
+  })
+}
+
+test "a second file of features or regions, or a second output, is refused" with scenarios {
+  with_readme_reference(() => {
+    write_file("a.bed", "chr1\t0\t4\tA\n")
+    write_file("b.bed", "chr1\t8\t12\tB\n")
+    write_file("a.txt", "chr1:1-2\n")
+    write_file("b.txt", "chr2\n")
+    names = names_in(".")
+    outcome = run_command(
+      each(
+        "get ref.fa -c cache --bed a.bed --bed b.bed",
+        "get ref.fa -c cache -r a.txt --regions b.txt",
+        "index ref.fa -o a.fai --output b.fai",
+      )
+    )
+
+    expect outcome.exit_code == 2 and outcome.stdout == "" and names_in(".") == names
+  })
+}
+
+test "any option with a value is refused by name if it's repeated, however it's spelled"
+    with scenarios {
+  with_readme_reference(() => {
+    (command, count) = each(("get ref.fa chr2", 10), ("report ref.fa", 2), ("index ref.fa", 1))
+    options = options_with_values(command)
+    expect options.size >= count
+    for spellings in options {
+      long = spellings[spellings.size - 1]
+      value = match long {
+        "--wait" => "1s"
+        else => "4096"
+      }
+
+      cache = if command == "index ref.fa" or long == "--cache" { "" } else { "-c cache" }
+      uses = spellings.map(name => "{name} {value}") + ["{long}={value}"]
+      for first in uses {
+        for second in uses {
+          outcome = run_command("{command} {first} {cache} {second}")
+          expect outcome.exit_code == 2 and outcome.stdout == ""
+          expect spellings.any(name => outcome.stderr.contains("{name} was given twice"))
+        }
+      }
+    }
+
+    expect names_in(".") == ["ref.fa", "ref.fa.fai"]
+  })
+}
+
+test "a region may be asked for twice" with scenarios {
+  with_readme_reference(() => {
+    expect run_command("get ref.fa -c cache chr2 chr1:7-12 chr2")
+      == printed(">chr2\nacgt\n>chr1:7-12\nGTTTGG\n>chr2\nacgt\n")
+  })
+}
