@@ -1,16 +1,10 @@
 # Notes
 
 ## Open questions
-- Should `--output` be able to replace the source? The ticket says that FILE is replaced if it's
-  there, but rule 6 says that a job never changes the source. The rule is kept: a FILE that is the
-  source, by any name or link, is refused with exit code 3.
-- Should `--output` follow a link that leads out of the cache folder, and write to any device? The
-  ticket makes no exceptions, but that would take `may edit anything` in package.stet, which gives up
-  the guard against links planted in a shared cache. They're refused, as README.md's "Limits" says.
+None.
 
 ## Rules that must always hold
-The owner has accepted the exceptions that README.md lists under "Limits", apart from the refused
-outputs, which are asked about above.
+The owner has accepted the exceptions that README.md lists under "Limits".
 
 1. A record has exactly the source's letters for its pieces, across line breaks and block edges,
    joined and reversed as asked, however long it is.
@@ -25,6 +19,7 @@ outputs, which are asked about above.
 7. My output file has what it had before, or a whole answer, and never a part of one. That's so
    even if the job fails or is killed, or other jobs save to the same file.
 8. A saved answer is byte for byte the one that would have been printed.
+9. A job that exits with 0 has answered everything that I asked for.
 
 ## Other rules
 - If any region is bad, nothing is printed. One that goes past its sequence's end is refused.

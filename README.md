@@ -42,6 +42,8 @@ A region is `NAME`, `NAME:FIRST` or `NAME:FIRST-LAST`. Positions count from 1 an
 | `--block-size SIZE` | For a new copy: 256K by default, or any multiple of 4K up to 1G |
 | `--wait TIME` | Give up if another job holds things up this long, such as `90s`. By default it waits |
 
+In any command, an option can only be given once. Regions may repeat.
+
 It exits with 1 for a bad region or BED line or an index that doesn't fit the source, 2 for a bad
 command line, 3 for a file that can't be read or written, and 4 if it's worth trying again later.
 

@@ -157,7 +157,7 @@ fn get(source_path: Path, operands: [Text], options: Get) {
 }
 
 fn run() {
-  match cli.read<Command>("fillref") {
+  match cli.read<Command>("fillref", reject_repeats: true) {
     :get(file, titles, options) => get(file.path(), titles, options)
     :index(file, options) => indexer.print_index(file.path(), options.output?.file()?.path())
     :report(file, options) =>

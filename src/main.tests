@@ -1204,7 +1204,7 @@ test "any option with a value is refused by name if it's repeated, however it's 
     with scenarios {
   with_readme_reference(() => {
     (command, count) = each(("get ref.fa chr2", 10), ("report ref.fa", 2), ("index ref.fa", 1))
-    options = options_with_values(command)
+    (options, names) = (options_with_values(command), names_in("."))
     expect options.size >= count
     for spellings in options {
       long = spellings[spellings.size - 1]
@@ -1224,7 +1224,7 @@ test "any option with a value is refused by name if it's repeated, however it's 
       }
     }
 
-    expect names_in(".") == ["ref.fa", "ref.fa.fai"]
+    expect names_in(".") == names
   })
 }
 
