@@ -35,14 +35,15 @@ A region is `NAME`, `NAME:FIRST` or `NAME:FIRST-LAST`. Positions count from 1 an
 |-|-|
 | `-c, --cache DIR` | The folder that the jobs share, on a local disk |
 | `-r, --regions FILE` | More regions, one on each line. `-` is standard input |
-| `--bed FILE` | Features from a BED file, as below. `-` is standard input, unless `--regions` has that |
+| `--bed FILE` | Features from a BED file, as below. `-` is standard input |
 | `--index FILE` | The index, if it isn't `SOURCE.fai`. `report` takes this too |
 | `-o, --output FILE` | Save the answer as FILE, as below. `-` is standard output. `index` takes this too |
 | `-w, --width N` | Letters in a line of output: 60 by default, or 0 for one line |
 | `--block-size SIZE` | For a new copy: 256K by default, or any multiple of 4K up to 1G |
 | `--wait TIME` | Give up if another job holds things up this long, such as `90s`. By default it waits |
 
-In any command, an option can only be given once. Regions may repeat.
+In any command, an option can only be given once. Regions may repeat. `--bed` and `--regions` can't
+both be standard input, or the same pipe, by any name.
 
 It exits with 1 for a bad region or BED line or an index that doesn't fit the source, 2 for a bad
 command line, 3 for a file that can't be read or written, and 4 if it's worth trying again later.

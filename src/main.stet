@@ -6,6 +6,7 @@ import ./answer
 import ./bed
 import ./blocks { BlockSize }
 import ./cache
+import ./descriptors
 import ./fill
 import ./index
 import ./indexer
@@ -94,8 +95,14 @@ table Exit    | code: u8 {
 // Returns what's wrong with asking for these options together, if anything is.
 fn Get.misuse(self, operands: [Text]) -> LogLine? {
   if @bed is some(features) {
-    if features.text() == "-" and @regions is some(list) and list.text() == "-" {
+    // Whichever was read first would leave nothing for the other.
+    list = try @regions
+    if descriptors.is_stdin(list.path()) and descriptors.is_stdin(features.path()) {
       return "--bed and --regions can't both be standard input"
+    }
+
+    if descriptors.is_same_pipe(list.path(), features.path()) {
+      return "--bed and --regions can't both be the same pipe"
     }
   } else if @strand or @split or @upstream is not none or @downstream is not none {
     return "--strand, --split, --upstream and --downstream need --bed"
