@@ -77,6 +77,14 @@ def test_jobs_that_share_a_file_leave_one_whole_answer():
     assert read(out) in answers and os.listdir("shared") == ["out.fa"]
 
 
+def test_a_link_to_the_redirected_output_is_saved_whole():
+    out = folder_with_old_answer("linked")
+    os.symlink("out.fa", "linked/link.fa")
+    with open(out, "ab") as redirected:
+        subprocess.run([*GET, "small", "-o", "linked/link.fa"], stdout=redirected, check=True)
+    assert read(out) == SMALL, read(out)
+
+
 def test_a_pipe_is_written_directly():
     os.mkfifo("pipe")
     job = start("chr1:1-600000", "-o", "pipe")
@@ -116,6 +124,7 @@ try:
     test_a_killed_job_leaves_the_old_file()
     test_a_failed_write_leaves_only_the_old_file()
     test_jobs_that_share_a_file_leave_one_whole_answer()
+    test_a_link_to_the_redirected_output_is_saved_whole()
     test_a_pipe_is_written_directly()
     test_a_device_is_written_directly()
 finally:
