@@ -16,8 +16,9 @@ The owner has accepted the exceptions that README.md lists under "Limits".
    blocks that it has claimed.
 6. My job fetches only the blocks of its pieces and flanks, and those that the index check needs.
    Introns are otherwise left alone. It never changes the source.
-7. My output file has what it had before, or a whole answer, and never a part of one. That's so
-   even if the job fails or is killed, or other jobs save to the same file.
+7. My output file has what it had before, or a whole answer, and never a part of one, unless I
+   named a descriptor. That's so even if the job fails or is killed, or other jobs save to the same
+   file.
 8. A saved answer is byte for byte the one that would have been printed.
 9. A job that exits with 0 has answered everything that I asked for.
 
@@ -56,3 +57,5 @@ The owner has accepted the exceptions that README.md lists under "Limits".
   with 3 though FILE has the whole answer.
 - An output file that's replaced keeps its permissions, and its other hard links keep the old
   contents. It's refused if the user may not write both it and its folder.
+- If FILE is also where the job's standard output or error is redirected, it's replaced all the same.
+  Those streams keep the old file, so the job's messages are only in FILE if it fails.

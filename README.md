@@ -106,6 +106,9 @@ fetched or printed, and the message has the number of the first such line.
   then mix old and new blocks. Replacing the source by a rename is safe there too.
 - **A private source needs a private cache folder.** A copy gets the umask's permissions and not the
   source's, so others who can enter the cache folder may be able to read it.
+- **An output that names a descriptor.** `--output` with a name such as `/dev/stdout` or `/dev/fd/3`,
+  or a link to such a name, gives no more protection than `>`. The file behind it can be left with a
+  part of an answer.
 - **Outputs that are refused.** The limits in package.stet keep `--output` from following a link that
   is inside the cache folder and leads out of it, since anyone who shares the cache could plant one.
   The only devices that it writes to are terminals, `/dev/null`, `/dev/zero` and `/dev/full`.
@@ -128,8 +131,8 @@ that's only tested.
   wrapped at the chosen width, however long it is. The letters are those that the index points to in
   the local copy, supposing that the copy's bytes don't change meanwhile.
 - *Saving.* A `get` that succeeds makes the same bytes with `--output` as without. `get` and `index`
-  save only to the file that was named, after seeing that it isn't the source. That the file then has
-  those bytes, and never a part of them, is only tested.
+  save only to the file that was named, or to where the system says that name leads, after seeing that
+  it isn't the source. That the file then has those bytes, and never a part of them, is only tested.
 - *The copy's file.* It holds a header, the report's counts, and each block with its checksum and its
   ready mark. At any size, these all fit in the file and no two overlap. Writing a block, a mark or
   the counts touches nothing else, and a block is read from where it was written. Each block has an
@@ -164,9 +167,8 @@ that's only tested.
   "Limits".
 - That an output file gets the whole answer or stays as it was, and what's said if it can't be saved.
   This uses real kills, pipes and devices, a chromosome of 240 million letters, and a simulated kill,
-  power cut, failing disk or second job at each of a job's file operations. It doesn't hold for a file
-  that's named as `/dev/stdout` or `/dev/fd/N`, or by a link while it's also the job's standard output
-  or error. Such a file can be left with a part of an answer (see REVIEWS.md).
+  power cut, failing disk or second job at each of a job's file operations. So is telling a descriptor's
+  name from an ordinary link.
 - Reading the command line and the index, and the check of the index against the source.
 - Splitting a BED file into numbered lines, which of them are skipped, and what's said of the first
   bad one.

@@ -1,6 +1,8 @@
 // An answer on its way out: gathered into batches, and then printed or saved.
 import file_changes
 import io
+import system
+import ./descriptors
 
 const batch_bytes = 64 << 10
 
@@ -91,7 +93,10 @@ fn write_file<E>(path: Path, fill: fn(fn([u8]) fails io.Error) fails E | io.Erro
     opened == path and last io.stat(path) returned some(found) and found.kind == :char_device
   }
 
-  claim before io.save_or_print(saved, _) { saved == path }
+  claim before io.save_or_print(saved, _) {
+    saved == path or (last io.real_path(path) returned real and saved == system.any_path(real))
+  }
+
   claim never uses files except [
     files.read,
     io.save_or_print,
@@ -104,7 +109,18 @@ fn write_file<E>(path: Path, fill: fn(fn([u8]) fails io.Error) fails E | io.Erro
   if io.stat(path)?.kind == :char_device {
     device = file_changes.create(path, durable: false)
     fill(batch => device.add(batch))
+  } else if is_link_to_redirected_file(path) {
+    // Given the link, it would write to the stream. package.stet's limits cover this name too.
+    io.save_or_print(system.any_path(io.real_path(path)), fill)
   } else {
     io.save_or_print(path, fill)
   }
+}
+
+// Whether it's an ordinary link, to a file that happens to be standard output or error as well.
+fn is_link_to_redirected_file(path: Path) -> Bool {
+  io.stat_no_follow(path)?.kind == :link
+    and io.stat(path)?.kind == :file
+    and (io.is_same_file(path, "/dev/stdout") or io.is_same_file(path, "/dev/stderr"))
+    and descriptors.named_by(path) is none
 }
