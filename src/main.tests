@@ -1065,6 +1065,20 @@ test "an answer never replaces its source, by any name" with scenarios {
   })
 }
 
+test "an answer doesn't replace the index that the next job needs" with scenarios {
+  with_readme_reference(() => {
+    expect run_command("get ref.fa -c cache chr2 -o ref.fa.fai")
+      == refused(3, "the answer can't be saved as ref.fa.fai, which is the index")
+    expect run_command("get ref.fa -c cache chr2") == printed(">chr2\nacgt\n")
+
+    write_file("idx/my.fai", "chr1\t18\t11\t8\t9\nchr2\t4\t38\t4\t5\n")
+    command = "get ref.fa -c cache --index idx/my.fai"
+    expect run_command("{command} chr2 -o idx/../idx/my.fai")
+      == refused(3, "the answer can't be saved as idx/../idx/my.fai, which is the index")
+    expect run_command("{command} chr1:15-18") == printed(">chr1:15-18\nAANN\n")
+  })
+}
+
 // Arguments for an answer of several batches, and that answer.
 fn long_answer(name: Str) -> (Text, Text) {
   ("{name}:1-12000 ".repeat(4) + "-w 1", sample().record(name, 1, 12_000, 1).repeat(4))
