@@ -14,10 +14,10 @@ pub table Flaw    | message: LogLine {
 
 pub data Invalid { line_number: Int, flaw: Flaw }
 
-// Reads the index that the user chose, or else the one beside the source.
-pub fn load(source_path: Path, chosen: Path?) -> Index {
-  parse(io.read(chosen else "{source_path}.fai"))
-}
+// The index is the one that the user chose, or else the one beside the source.
+pub fn path_for(source_path: Path, chosen: Path?) -> Path { chosen else "{source_path}.fai" }
+
+pub fn load(path: Path) -> Index { parse(io.read(path)) }
 
 pub fn parse(contents: [u8]) -> Index {
   var sequences = Map<Text, Sequence>(), line_number = 0

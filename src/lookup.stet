@@ -19,7 +19,7 @@ const retry_pause = 1s
 
 pub data Request {
   source_path: Path,
-  index_path: Path?,
+  index_path: Path,
   cache_folder: Path,
   titles: List<Text>,
   bed_lines: List<bed.Line>,
@@ -45,6 +45,10 @@ spec fn Request.is_for(self, wanted: [Record], known: index.Index) -> Bool {
     }
 }
 
+spec fn Request.is_spared_by(self, written: Path) -> Bool {
+  output.spares(written, @source_path) and output.spares(written, @index_path)
+}
+
 fn Request.resolve(self, known: index.Index) -> List<Record> {
   claim if succeeds { @is_for(result, known) }
 
@@ -68,6 +72,10 @@ pub fn print_regions(request: Request, output_path: Path?) {
   }
 
   claim never uses Stdout except [deliver]
+
+  // Wherever the answer goes, that isn't the source or the index.
+  claim before output.write_file(path, _) { request.is_spared_by(path) }
+  claim before output.print(_) { request.is_spared_by(output.stdout_path()) }
 
   // These are the only ways to fetch a block or to mark one, so their claims cover the command.
   claim never uses Source.read except [fill.copy_batch]
@@ -168,16 +176,16 @@ fn gather(request: Request) -> Gathered {
   claim if fails sparse.Unsaved(_) { cache.discard called }
 
   // The index is read after the source is opened, and before that version is confirmed.
-  claim before index.load(_, _) { Source.open returned _ }
+  claim before index.load(path) { path == request.index_path and Source.open returned _ }
   claim before cache.open(_, _, _, _) {
-    after index.load(_, _) returned _ { Source.confirm returned _ }
+    after index.load(_) returned _ { Source.confirm returned _ }
   }
 
   // A bad region or BED line stops the job before it has touched the cache.
   claim before cache.open(_, _, _, _) { Request.resolve returned _ }
 
   origin = Source.open(request.source_path)
-  known = index.load(request.source_path, request.index_path)
+  known = index.load(request.index_path)
 
   // If the source has changed by now, the index may be the next version's.
   origin.confirm()

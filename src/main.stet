@@ -145,7 +145,7 @@ fn get(source_path: Path, operands: [Text], options: Get) {
 
   request = lookup.Request {
     source_path,
-    index_path: options.index?.path(),
+    index_path: index.path_for(source_path, options.index?.path()),
     cache_folder: options.cache.path(),
     titles,
     bed_lines,

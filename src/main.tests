@@ -1079,6 +1079,21 @@ test "an answer doesn't replace the index that the next job needs" with scenario
   })
 }
 
+test "an answer never replaces its index, by any name for either" with scenarios {
+  with_genome(sample(), () => {
+    as_other_program(() => {
+      file_details.make_symlink("ref.fa.fai", "link")
+      file_details.make_hard_link("ref.fa.fai", "twin")
+    })
+
+    chosen = each("", "--index ./ref.fa.fai", "--index link", "--index twin")
+    file = each("ref.fa.fai", "./ref.fa.fai", "link", "twin")
+    expect run_get("chr1 {chosen} -o {file}")
+      == refused(3, "the answer can't be saved as {file}, which is the index")
+    expect read_file("ref.fa.fai") == sample().files().1 and read_file("twin") == sample().files().1
+  })
+}
+
 // Arguments for an answer of several batches, and that answer.
 fn long_answer(name: Str) -> (Text, Text) {
   ("{name}:1-12000 ".repeat(4) + "-w 1", sample().record(name, 1, 12_000, 1).repeat(4))

@@ -6,6 +6,8 @@ import ./descriptors
 
 const batch_bytes = 64 << 10
 
+pub fn stdout_path() -> Path { "/dev/stdout" }
+
 // The answer couldn't be saved. `cause` names the file as the user did.
 pub data Unsaved { cause: io.Error }
 
@@ -51,6 +53,12 @@ fn Output.take_batch(edit self) -> List<u8> {
 // Whether this is the file that the user named, and it has been seen not to be the source.
 pub spec fn may_write(path: Path, destination: Path?, source_path: Path) -> Bool {
   destination == path and io.is_same_file(path, source_path) returned false
+}
+
+// Whether it has been seen that writing to this path can't change a file that's the `input`.
+pub spec fn spares(path: Path, input: Path) -> Bool {
+  io.is_same_file(path, input) returned false
+    or any io.stat(asked) returned found { asked == input and found?.kind != :file }
 }
 
 // Prints the batches that `fill` sends, or saves them if there's a `destination`.
@@ -121,6 +129,6 @@ fn write_file<E>(path: Path, fill: fn(fn([u8]) fails io.Error) fails E | io.Erro
 fn is_link_to_redirected_file(path: Path) -> Bool {
   io.stat_no_follow(path)?.kind == :link
     and io.stat(path)?.kind == :file
-    and (io.is_same_file(path, "/dev/stdout") or io.is_same_file(path, "/dev/stderr"))
+    and (io.is_same_file(path, stdout_path()) or io.is_same_file(path, "/dev/stderr"))
     and descriptors.named_by(path) is none
 }

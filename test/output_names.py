@@ -73,6 +73,16 @@ def test_a_link_out_of_the_cache_is_refused():
         assert done.returncode == 3 and read("out.fa") == OLD, done
 
 
+def test_a_job_never_changes_its_source_or_its_index():
+    for name, role in [("ref.fa", b"source"), ("ref.fa.fai", b"index")]:
+        contents = read(name)
+        for output in [">>", "-o - >>", "-o /dev/stdout >>", "-o /dev/fd/3 3<>", "-o"]:
+            for chosen in ["", "--index /dev/stdin < ref.fa.fai"]:
+                done = run(f"{GET} {chosen} {output} {name}")
+                assert done.returncode == 3 and b"which is the " + role in done.stderr, done
+                assert read(name) == contents, done
+
+
 with open("ref.fa", "w") as source:
     source.write(">s1\n" + "ACGT" * 4000 + "\n" + "".join(f">s{n}\nA\n" for n in range(2, 1000)))
 subprocess.run([PROGRAM, "index", "ref.fa", "-o", "ref.fa.fai"], check=True)
@@ -84,3 +94,4 @@ for link, target in LINKS.items():
 test_a_descriptor_is_written_as_it_was_opened()
 test_a_link_out_of_the_cache_is_refused()
 test_a_file_has_its_old_contents_or_just_the_whole_answer()
+test_a_job_never_changes_its_source_or_its_index()
