@@ -15,12 +15,13 @@ The owner has accepted the exceptions that README.md lists under "Limits".
 5. A job that dies never leaves the others stuck, and one whose source is slow only holds up the
    blocks that it has claimed.
 6. My job fetches only the blocks of its pieces and flanks, and those that the index check needs.
-   Introns are otherwise left alone. It never changes the source.
+   Introns are otherwise left alone.
 7. My output file has what it had before, or a whole answer, and never a part of one, unless I
    named a descriptor. That's so even if the job fails or is killed, or other jobs save to the same
    file.
 8. A saved answer is byte for byte the one that would have been printed.
 9. A job that exits with 0 has answered everything that I asked for.
+10. A job never changes its source, and a `get` never changes its index.
 
 ## Other rules
 - If any region is bad, nothing is printed. One that goes past its sequence's end is refused.
@@ -53,6 +54,7 @@ The owner has accepted the exceptions that README.md lists under "Limits".
   `--wait`, it warns and answers anyway. A power cut may lose the last jobs' counts.
 - A job opens its output file only when it would have begun to print. So a bad request is reported
   before a bad FILE, and a job that fails before then never opens a named pipe.
+- Standard error isn't checked, so a job's messages go where they're sent, even with `2>>` to an input.
 - An output file is on the disk once its job exits with 0. If only the last sync fails, the job exits
   with 3 though FILE has the whole answer.
 - An output file that's replaced keeps its permissions, and its other hard links keep the old

@@ -62,8 +62,9 @@ to one file, it ends up with one job's whole answer. A killed job may leave a hi
 beside it.
 
 A symbolic link is followed, and stays a link. A pipe, a terminal or a device such as `/dev/null` is
-written to directly. Missing folders aren't made, and the source is never replaced. If the answer
-can't be saved, the job names the file, says why and exits with 3.
+written to directly. Missing folders aren't made. The source is never replaced, and nor is the index
+that a `get` is using, by any name or link. `>>` to either is refused too. If the answer can't be
+saved, the job names the file, says why and exits with 3.
 
 ## BED files
 
@@ -132,7 +133,8 @@ that's only tested.
   the local copy, supposing that the copy's bytes don't change meanwhile.
 - *Saving.* A `get` that succeeds makes the same bytes with `--output` as without. `get` and `index`
   save only to the file that was named, or to where the system says that name leads, after seeing that
-  it isn't the source. That the file then has those bytes, and never a part of them, is only tested.
+  it isn't the source. A `get` saves or prints only after seeing that its output is neither the source
+  nor its index file. That the file then has those bytes, and never a part of them, is only tested.
 - *The copy's file.* It holds a header, the report's counts, and each block with its checksum and its
   ready mark. At any size, these all fit in the file and no two overlap. Writing a block, a mark or
   the counts touches nothing else, and a block is read from where it was written. Each block has an

@@ -38,7 +38,9 @@ type Indexer {
 // With an `output_path`, it saves the index there instead.
 pub fn print_index(source_path: Path, output_path: Path?) {
   claim never uses files except [files.read, output.write_file]
-  claim before output.write_file(path, _) { output.may_write(path, output_path, source_path) }
+  claim before output.write_file(path, _) {
+    output_path == path and output.spares(path, source_path)
+  }
 
   origin = Source.open(source_path)
   size = origin.stamp.size
@@ -49,7 +51,8 @@ pub fn print_index(source_path: Path, output_path: Path?) {
 
   origin.confirm()
   text = indexer.finish()
-  output.deliver(output_path, source_path, send => send(text))
+  output.keep_apart(output_path, :source, source_path)
+  output.deliver(output_path, send => send(text))
 }
 
 fn Indexer.add(edit self, piece: [u8]) {

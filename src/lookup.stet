@@ -59,16 +59,13 @@ fn Request.resolve(self, known: index.Index) -> List<Record> {
 // With an `output_path`, it saves the answer there instead.
 pub fn print_regions(request: Request, output_path: Path?) {
   // Nothing is printed until every block is in one copy, and nothing is fetched from then on.
-  claim before deliver(_, _, _, _, _) { last gather_blocks returned _ }
+  claim before deliver(_, _, _, _) { last gather_blocks returned _ }
   claim before Source.read(_, _) { deliver never called }
 
   // It prints once, and what it prints is what was asked for.
   claim if succeeds { deliver.calls.size == 1 and deliver never failed }
-  claim before deliver(wanted, width, _, destination, source_path) {
-    is_asked_for(wanted, request)
-      and width == request.width
-      and destination == output_path
-      and source_path == request.source_path
+  claim before deliver(wanted, width, _, destination) {
+    is_asked_for(wanted, request) and width == request.width and destination == output_path
   }
 
   claim never uses Stdout except [deliver]
@@ -102,10 +99,16 @@ pub fn print_regions(request: Request, output_path: Path?) {
   ]
 
   Gathered { job, wanted } = gather_with_retries(request)
-  deliver(wanted, request.width, job, output_path, request.source_path)
+  output.keep_apart(output_path, :source, request.source_path)
+  output.keep_apart(output_path, :index, request.index_path)
+  deliver(wanted, request.width, job, output_path)
 }
 
-fn deliver(wanted: [Record], width: Size, job: Job, destination: Path?, source_path: Path) {
+spec fn is_each_batch_printed() -> Bool {
+  after Output.take_batch(_) returned _ { output.print called }
+}
+
+fn deliver(wanted: [Record], width: Size, job: Job, destination: Path?) {
   // The same batches are made, wherever they go.
   claim if succeeds { answer.write.calls.size == 1 and answer.write never failed }
   claim before answer.write(written, written_width, _) {
@@ -120,21 +123,23 @@ fn deliver(wanted: [Record], width: Size, job: Job, destination: Path?, source_p
     destination is none
       and last Output.take_batch returned taken
       and batch == taken
-      and output.print.calls.size + 1 == Output.take_batch.calls.size
+      and output.print never failed
+      and after output.print(_) returned _ { Output.take_batch called }
   }
 
-  claim if destination is none {
-    after Output.take_batch(_) returned _ { output.print called }
+  claim before Output.take_batch(_) {
+    if destination is none { is_each_batch_printed() }
   }
 
+  claim if destination is none { is_each_batch_printed() }
   claim if succeeds { output.print never failed }
 
-  // It only saves to the file that was named, and never over the source.
-  claim before output.write_file(path, _) { output.may_write(path, destination, source_path) }
+  // It only saves to the file that was named.
+  claim before output.write_file(path, _) { destination == path }
   claim never uses files except [files.read, output.write_file]
   claim never uses Stdout except [output.print, output.write_file]
 
-  output.deliver(destination, source_path, send => {
+  output.deliver(destination, send => {
     // A save is only told that the answer is complete if it is.
     claim if succeeds { answer.write returned _ }
 

@@ -191,8 +191,8 @@ fn main() -> u8 {
       sparse.Damaged(_) => stop(:file_error, "the local copy is damaged")
       sparse.Unsaved(e) => stop(:file_error, "the local copy couldn't be saved: {e.cause}")
       output.Unsaved(e) => stop(:file_error, "the answer couldn't be saved as {e.cause}")
-      output.IsSource(e) =>
-        stop(:file_error, "the answer can't be saved as {e.path}, which is the source")
+      output.IsInput(e) =>
+        stop(:file_error, "the answer can't be saved as {e.path}, which is the {e.input}")
       io.Error(e) => stop(if e.reason == :busy { :try_later } else { :file_error }, "{e}")
     }
   }

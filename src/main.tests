@@ -1090,7 +1090,17 @@ test "an answer never replaces its index, by any name for either" with scenarios
     file = each("ref.fa.fai", "./ref.fa.fai", "link", "twin")
     expect run_get("chr1 {chosen} -o {file}")
       == refused(3, "the answer can't be saved as {file}, which is the index")
-    expect read_file("ref.fa.fai") == sample().files().1 and read_file("twin") == sample().files().1
+    as_other_program(() => {
+      expect io.read_text(each("ref.fa.fai", "twin")) == sample().files().1
+    })
+  })
+}
+
+test "only an index file that the job is using is refused as its output" with scenarios {
+  with_readme_reference(() => {
+    write_file("other.fai", "chr2\t4\t38\t4\t5\n")
+    expect run_get("chr2 --index other.fai -o ref.fa.fai") == printed("")
+    expect run_get("--regions - --index /dev/null -o /dev/null") == printed("")
   })
 }
 

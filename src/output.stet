@@ -15,8 +15,10 @@ fn unsaved(path: Path, cause: io.Error) -> Unsaved {
   Unsaved { cause: io.error(path, cause.reason) }
 }
 
-// The file that the user named is the source, which a job never changes.
-pub data IsSource { path: Path }
+pub type Input = source | index
+
+// The answer would go to one of the job's inputs, which a job never changes.
+pub data IsInput { path: Path, input: Input }
 
 // Carries a failure to read the answer out through a save, so that it isn't blamed on the file.
 data Unread { cause: io.Error }
@@ -50,26 +52,29 @@ fn Output.take_batch(edit self) -> List<u8> {
   replace(edit @pending, [])
 }
 
-// Whether this is the file that the user named, and it has been seen not to be the source.
-pub spec fn may_write(path: Path, destination: Path?, source_path: Path) -> Bool {
-  destination == path and io.is_same_file(path, source_path) returned false
-}
-
 // Whether it has been seen that writing to this path can't change a file that's the `input`.
 pub spec fn spares(path: Path, input: Path) -> Bool {
   io.is_same_file(path, input) returned false
     or any io.stat(asked) returned found { asked == input and found?.kind != :file }
 }
 
+// Fails if an answer that's sent to `destination`, or else printed, would change this input.
+pub fn keep_apart(destination: Path?, input: Input, input_path: Path) {
+  claim if succeeds { spares(destination else stdout_path(), input_path) }
+
+  path = destination else stdout_path()
+  is_same = io.is_same_file(path, input_path) catch cause { fail unsaved(path, cause) }
+
+  // A terminal may both give the index and take the answer.
+  if is_same and io.stat(input_path)?.kind == :file { fail IsInput { path, input } }
+}
+
 // Prints the batches that `fill` sends, or saves them if there's a `destination`.
 pub fn deliver<E>(
   destination: Path?,
-  source_path: Path,
   fill: fn(fn([u8]) fails io.Error | Unsaved) fails E | io.Error | Unsaved,
-) fails E | io.Error | Unsaved | IsSource {
+) fails E | io.Error | Unsaved {
   path = destination else return fill(print)
-  is_source = io.is_same_file(path, source_path) catch cause { fail unsaved(path, cause) }
-  if is_source { fail IsSource { path } }
   save(path, fill)
 }
 
