@@ -1,5 +1,6 @@
 #!/usr/bin/env python3
 """Gives jobs their inputs through real pipes and descriptors, which can only be read once."""
+import glob
 import itertools
 import os
 import socket
@@ -81,6 +82,20 @@ def test_inputs_that_are_apart_are_both_answered():
             assert (done.returncode, done.stdout) == (0, REGIONS_ANSWER), done
 
 
+def damage_the_copy():
+    [copy] = glob.glob("cache/*.sparse")
+    with open(copy, "r+b") as file:
+        file.seek(16400)
+        file.write(b"X")
+
+
+def test_a_job_with_a_piped_index_starts_over():
+    assert run("chr2").returncode == 0
+    damage_the_copy()
+    done = run("chr2", "--index", "/dev/stdin", input=INDEX)
+    assert (done.returncode, done.stdout) == (0, REGIONS_ANSWER), done
+
+
 write("ref.fa", SOURCE)
 write("ref.fa.fai", INDEX)
 os.symlink("/dev/stdin", "input")
@@ -91,3 +106,4 @@ test_features_and_regions_cannot_share_standard_input()
 test_standard_input_is_one_input_by_any_name()
 test_no_pipe_is_read_for_both()
 test_inputs_that_are_apart_are_both_answered()
+test_a_job_with_a_piped_index_starts_over()
