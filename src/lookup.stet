@@ -152,6 +152,12 @@ fn gather_with_retries(request: Request) -> Gathered {
     last gather_blocks returned _ and is_asked_for(result.wanted, request)
   }
 
+  // A pipe has nothing left to read, or never ends, so only a regular file is read a second time.
+  claim before io.read(path, _) {
+    io.read never called
+      or any io.stat(asked) returned some(found) { asked == path and found.kind == :file }
+  }
+
   for _ in 1..max_attempts {
     return gather(request) catch failure {
       match failure {

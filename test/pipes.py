@@ -1,10 +1,15 @@
 #!/usr/bin/env python3
 """Gives jobs their inputs through real pipes and descriptors, which can only be read once."""
+import contextlib
+import fcntl
 import glob
 import itertools
 import os
+import shutil
 import socket
 import subprocess
+import threading
+import time
 
 PROGRAM = os.environ["PROGRAM"]
 GET = [PROGRAM, "get", "ref.fa", "--cache", "cache"]
@@ -13,6 +18,10 @@ INDEX = b"chr1\t18\t11\t8\t9\nchr2\t4\t38\t4\t5\n"
 REGIONS, REGIONS_ANSWER = b"chr2\n", b">chr2\nacgt\n"
 FEATURES, FEATURES_ANSWER = b"chr1\t0\t4\tA\n", b">A chr1:1-4\nACGT\n"
 STDIN_NAMES = ["-", "/dev/stdin", "/dev/fd/0", "/proc/self/fd/0", "/dev/./stdin", "input", "fds/0"]
+
+# Places in the copy, which has one block, and two of that block's states.
+STATE_AT, LETTER_AT = 8192, 16400
+CLAIMED, READY = b"\1", b"\2"
 
 
 def run(*arguments, **options):
@@ -82,18 +91,84 @@ def test_inputs_that_are_apart_are_both_answered():
             assert (done.returncode, done.stdout) == (0, REGIONS_ANSWER), done
 
 
-def damage_the_copy():
-    [copy] = glob.glob("cache/*.sparse")
-    with open(copy, "r+b") as file:
-        file.seek(16400)
-        file.write(b"X")
+def open_copy():
+    [name] = glob.glob("cache/*.sparse")
+    return open(name, "r+b")
+
+
+def damage(copy):
+    os.pwrite(copy.fileno(), b"X", LETTER_AT)
+    os.pwrite(copy.fileno(), READY, STATE_AT)
 
 
 def test_a_job_with_a_piped_index_starts_over():
     assert run("chr2").returncode == 0
-    damage_the_copy()
+    with open_copy() as copy:
+        damage(copy)
     done = run("chr2", "--index", "/dev/stdin", input=INDEX)
     assert (done.returncode, done.stdout) == (0, REGIONS_ANSWER), done
+
+
+def run_interrupted(kind, interrupt):
+    """Gives a job all of its inputs in one way, and interrupts it while it waits for its block."""
+    write("ref.fa", SOURCE)
+    assert run("chr2").returncode == 0
+    with contextlib.ExitStack() as stack:
+        copy = stack.enter_context(open_copy())
+        fcntl.lockf(copy, fcntl.LOCK_EX, 1, STATE_AT)
+        os.pwrite(copy.fileno(), CLAIMED, STATE_AT)
+
+        arguments, pipes = [], []
+        for name, contents in [("index", INDEX), ("regions", REGIONS), ("bed", FEATURES)]:
+            path = name
+            if kind == "file":
+                write(path, contents)
+                stack.callback(os.remove, path)
+            elif kind == "named pipe":
+                os.mkfifo(path)
+                stack.callback(os.remove, path)
+                threading.Thread(target=write, args=(path, contents), daemon=True).start()
+            else:
+                pipes.append(stack.enter_context(pipe_with(contents)).fileno())
+                path = f"/dev/fd/{pipes[-1]}"
+            arguments += [f"--{name}", path]
+
+        streams = {"stdout": subprocess.PIPE, "stderr": subprocess.PIPE}
+        job = subprocess.Popen([*GET, *arguments], pass_fds=pipes, **streams)
+        stack.callback(job.kill)
+        deadline = time.monotonic() + 30
+        while not has_open(job, copy.name):
+            assert job.poll() is None and time.monotonic() < deadline
+            time.sleep(0.001)
+        interrupt(copy)
+        copy.close()
+        stdout, stderr = job.communicate(timeout=30)
+    assert b"starts over" in stderr, stderr
+    return subprocess.CompletedProcess(arguments, job.returncode, stdout, stderr)
+
+
+def has_open(job, path):
+    with contextlib.suppress(FileNotFoundError):
+        return any(os.path.samefile(path, name) for name in glob.glob(f"/proc/{job.pid}/fd/*"))
+
+
+def test_any_job_that_starts_over_still_has_its_inputs():
+    interruptions = [damage, lambda _: shutil.rmtree("cache"), lambda _: os.utime("ref.fa")]
+    for kind, interrupt in itertools.product(["file", "pipe", "named pipe"], interruptions):
+        done = run_interrupted(kind, interrupt)
+        assert (done.returncode, done.stdout) == (0, REGIONS_ANSWER + FEATURES_ANSWER), done
+
+
+def test_a_new_source_needs_a_new_index_which_only_a_file_can_give():
+    move_sequences = lambda _: write("ref.fa", b">chr2\nacgt\n>chr1\nACGT\n")
+    for kind in ["pipe", "named pipe"]:
+        done = run_interrupted(kind, move_sequences)
+        assert (done.returncode, done.stdout) == (1, b""), done
+        assert b"the index doesn't match the source" in done.stderr, done
+
+    new_index = b"chr2\t4\t6\t4\t5\nchr1\t4\t17\t4\t5\n"
+    done = run_interrupted("file", lambda copy: (move_sequences(copy), write("index", new_index)))
+    assert (done.returncode, done.stdout) == (0, REGIONS_ANSWER + FEATURES_ANSWER), done
 
 
 write("ref.fa", SOURCE)
@@ -107,3 +182,5 @@ test_standard_input_is_one_input_by_any_name()
 test_no_pipe_is_read_for_both()
 test_inputs_that_are_apart_are_both_answered()
 test_a_job_with_a_piped_index_starts_over()
+test_any_job_that_starts_over_still_has_its_inputs()
+test_a_new_source_needs_a_new_index_which_only_a_file_can_give()
