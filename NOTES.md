@@ -39,6 +39,8 @@ The owner has accepted the exceptions that README.md lists under "Limits".
   copy.
 - A job that finds the source changed, or the copy damaged or removed, starts over. It tries three
   times in all. One that already has its blocks finishes with the old version.
+- A job that starts over reads an index file afresh. It keeps an index that came from a pipe, and
+  checks it against the source again, so it exits with 1 if that no longer fits.
 - A job that finds damage once it has begun to print stops there, with exit code 3. The next job
   that needs that block replaces the copy.
 - No copy is begun while the source is known to be open for writing. A job that finds none first

@@ -36,7 +36,7 @@ A region is `NAME`, `NAME:FIRST` or `NAME:FIRST-LAST`. Positions count from 1 an
 | `-c, --cache DIR` | The folder that the jobs share, on a local disk |
 | `-r, --regions FILE` | More regions, one on each line. `-` is standard input |
 | `--bed FILE` | Features from a BED file, as below. `-` is standard input |
-| `--index FILE` | The index, if it isn't `SOURCE.fai`. `report` takes this too |
+| `--index FILE` | The index, if it isn't `SOURCE.fai`. It may be a pipe. `report` takes this too |
 | `-o, --output FILE` | Save the answer as FILE, as below. `-` is standard output. `index` takes this too |
 | `-w, --width N` | Letters in a line of output: 60 by default, or 0 for one line |
 | `--block-size SIZE` | For a new copy: 256K by default, or any multiple of 4K up to 1G |
@@ -150,6 +150,7 @@ that's only tested.
 - *Versions.* A job finds the source unchanged only if, opened afresh, it has the size, inode, mtime
   and ctime that the job began with. It uses only a copy that's labeled with those. It begins a new
   copy only after pausing, and then finding the source unchanged.
+- *Starting over.* A job reads its index a second time only if it has seen that it's a regular file.
 - *Waiting.* A job has no block locked while it waits for other jobs, or when it goes on to print. One
   that fails keeps its locks until it closes the copy. A job that has locked the cache folder, to
   make a copy, waits for neither a block nor the source.
@@ -171,7 +172,9 @@ that's only tested.
   This uses real kills, pipes and devices, a chromosome of 240 million letters, and a simulated kill,
   power cut, failing disk or second job at each of a job's file operations. So is telling a descriptor's
   name from an ordinary link.
-- Reading the command line and the index, and the check of the index against the source.
+- Reading the command line and the index, and the check of the index against the source. That a
+  repeated option is refused, and so is one input for both `--bed` and `--regions`.
+- That a job which starts over keeps a piped index, and reads an index file afresh.
 - Splitting a BED file into numbered lines, which of them are skipped, and what's said of the first
   bad one.
 - Which stretches of the source a `get` needs, and so that introns are left alone.

@@ -158,8 +158,9 @@ fn gather_with_retries(request: Request) -> Gathered {
       or any io.stat(asked) returned some(found) { asked == path and found.kind == :file }
   }
 
+  var piped_index: List<u8>? = none
   for _ in 1..max_attempts {
-    return gather(request) catch failure {
+    return gather(request, edit piped_index) catch failure {
       match failure {
         source.Changed(_) => Log.line("fillref: the source is changing, so this job starts over")
         sparse.Removed(_) => Log.line("fillref: the copy was removed, so this job starts over")
@@ -172,10 +173,10 @@ fn gather_with_retries(request: Request) -> Gathered {
     }
   }
 
-  gather(request)
+  gather(request, edit piped_index)
 }
 
-fn gather(request: Request) -> Gathered {
+fn gather(request: Request, edit piped_index: List<u8>?) -> Gathered {
   claim if succeeds {
     last gather_blocks returned _ and is_asked_for(result.wanted, request)
   }
@@ -187,16 +188,16 @@ fn gather(request: Request) -> Gathered {
   claim if fails sparse.Unsaved(_) { cache.discard called }
 
   // The index is read after the source is opened, and before that version is confirmed.
-  claim before index.load(path) { path == request.index_path and Source.open returned _ }
+  claim before index.load(path, _) { path == request.index_path and Source.open returned _ }
   claim before cache.open(_, _, _, _) {
-    after index.load(_) returned _ { Source.confirm returned _ }
+    after index.load(_, _) returned _ { Source.confirm returned _ }
   }
 
   // A bad region or BED line stops the job before it has touched the cache.
   claim before cache.open(_, _, _, _) { Request.resolve returned _ }
 
   origin = Source.open(request.source_path)
-  known = index.load(request.index_path)
+  known = index.load(request.index_path, edit piped_index)
 
   // If the source has changed by now, the index may be the next version's.
   origin.confirm()
