@@ -94,3 +94,61 @@ test "a letter that's damaged after its block was verified isn't returned" {
   file.write_at(file.size() - 1, "N")
   expect job.read(Span { from: everything.to - 2, to: everything.to }) fails sparse.Damaged {}
 }
+
+// A job on a source of 300 blocks, which is far less than a batch may hold.
+fn job_with_small_blocks(block_size: blocks.BlockSize) -> Job {
+  if not io.exists("long") { io.save("long", "A".repeat(300 * block_size)) }
+  origin = Source.open("long")
+  local = cache.open("cache", origin, block_size)
+  Job.new(origin, local)
+}
+
+fn Job.fill_blocks(edit self, wanted: [Size]) {
+  @fill(wanted.map(block => @local.grid.span_of(block)))
+  expect wanted.all(block => @local.state(block).is_ready)
+}
+
+// The most entries that Linux's list of the file's locks had, if one job made the calls from
+// `first_call` on. It merges a job's locks where they touch.
+fn most_separate_locks(first_call: Size) -> Int {
+  var held = Set<Int>(), most = 0
+  for call in Disk.lock.calls[first_call..] {
+    if call.args.mode == :unlock {
+      _ = held.swap_remove(call.args.at)
+    } else {
+      held.add(call.args.at)
+    }
+
+    most = max(most, held.count(at => not held.has(at - 1)))
+  }
+
+  most
+}
+
+type Step = Int where 1 <= it <= 4
+
+test "however its blocks are scattered, a job adds few locks to those of other jobs" (
+  steps: [Step; 70],
+  is_8k: Bool,
+) {
+  block_size = if is_8k { 8192 } else { 4096 }
+  var job = job_with_small_blocks(block_size), wanted = List<Size>()
+  for step in steps { wanted.push((wanted.last() else 0) + step) }
+  other = job_with_small_blocks(block_size)
+  expect other.local.try_lock(each(0, 299))
+
+  first_call = Disk.lock.calls.size
+  job.fill_blocks(wanted)
+  expect most_separate_locks(first_call) <= 16
+}
+
+test "small blocks share one sync if they're neighbors, or if no other job is copying" {
+  (step, has_company) = each((1, true), (1, false), (2, false))
+  var job = job_with_small_blocks(4096)
+  other = job_with_small_blocks(4096)
+  if has_company { expect other.local.try_lock(299) }
+
+  syncs = Disk.sync_yielding.calls.size
+  job.fill_blocks(List.filled_by(140, position => position * step))
+  expect Disk.sync_yielding.calls.size == syncs + 2  // The second is for their marks.
+}
