@@ -22,6 +22,7 @@ The owner has accepted the exceptions that README.md lists under "Limits".
 8. A saved answer is byte for byte the one that would have been printed.
 9. A job that exits with 0 has answered everything that I asked for.
 10. A job never changes its source, and a `get` never changes its index.
+11. At any block size, up to 64 jobs at once take at most about twice as long as one after another.
 
 ## Other rules
 - If any region is bad, nothing is printed. One that goes past its sequence's end is refused.
@@ -48,7 +49,8 @@ The owner has accepted the exceptions that README.md lists under "Limits".
 - A copy that's damaged, or whose sync fails, is thrown away whole, at once.
 - A job that fails in the middle of copying counts as dead, as one that's killed does. Its blocks
   are recovered in the same copy.
-- A job claims up to 4 MiB of blocks at a time, or one larger block.
+- A job claims up to 4 MiB of blocks at a time, or one larger block. While other jobs are copying, it
+  stops at 16 separate runs of blocks.
 - The report is about the copy of the source's current version, so a new copy starts from zero. It
   lists only sequences that have letters in the copy.
 - The copying avoided is the bytes of the blocks that a job needed and another job had copied.

@@ -12,6 +12,11 @@ import ./sparse { SparseCopy, holds_no_block }
 // batch, so it's kept small.
 const batch_bytes = 4 << 20
 
+// Linux keeps one list of all jobs' locks on a file, with an entry for each run of neighboring
+// blocks, and walks it for every lock and unlock. So each time that a batch has gained this many
+// runs, it ends if other jobs have blocks too. A job that's alone goes on, and saves the syncs.
+const batch_runs = 16
+
 const longest_pause = 20ms
 
 // A job that has waited this long says so.
@@ -212,7 +217,7 @@ fn Job.copy_free_blocks(edit self, pending: [Size]) -> List<Size> {
     }
   }
 
-  var skipped = List<Size>(), batch = List<Claim>()
+  var skipped = List<Size>(), batch = List<Claim>(), runs = 0
   for position, block in pending {
     invariant every done in pending[..position] {
       is_known_ready(done) or skipped.has(done) or any item in batch { item.block == done }
@@ -227,14 +232,23 @@ fn Job.copy_free_blocks(edit self, pending: [Size]) -> List<Size> {
     match try_claim(@local, block) {
       :ready => {}
       :busy => skipped.push(block)
-      :claimed(claimed) => batch.push(claimed)
+      :claimed(claimed) => {
+        if batch.last()?.block != block - 1 { runs += 1 }
+        batch.push(claimed)
+      }
     }
 
-    is_full = batch.size * @local.grid.block_size >= batch_bytes
+    var is_full = batch.size * @local.grid.block_size >= batch_bytes
+    if runs == batch_runs and not is_full {
+      is_full = @local.has_other_holders()
+      runs = 0
+    }
+
     if is_full or (position == pending.size - 1 and not batch.is_empty()) {
       copy_batch(@origin, @local, batch)
       for claimed in batch { @copied.add(claimed.block) }
       batch.clear()
+      runs = 0
     }
   }
 

@@ -208,11 +208,18 @@ pub spec fn holds_no_block() -> Bool {
   after SparseCopy.try_lock(_, block) returned true { SparseCopy.unlock(_, block) returned _ }
 }
 
+// Whether another job has any block locked.
+pub fn SparseCopy.has_other_holders(self) -> Bool { @is_locked(states_at, @grid.count()) }
+
 // Whether the job that claimed this block is gone. It takes no lock, so no job skips the block.
 pub fn SparseCopy.is_abandoned(self, block: Size) -> Bool {
-  match Disk.is_locked(@file.handle, states_at + block, 1) {
-    :locked => false
-    :unlocked => @state(block) == :claimed
+  not @is_locked(states_at + block, 1) and @state(block) == :claimed
+}
+
+fn SparseCopy.is_locked(self, at: Int, size: Int) -> Bool {
+  match Disk.is_locked(@file.handle, at, size) {
+    :locked => true
+    :unlocked => false
     :failed(reason) => fail @file.error(reason)
   }
 }
