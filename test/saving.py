@@ -46,6 +46,14 @@ def test_a_whole_chromosome_needs_little_memory():
     os.remove("printed.fa")
 
 
+def test_reading_the_largest_block_needs_little_memory():
+    command = [PROGRAM, "get", "ref.fa", "--cache", "coarse", "--block-size", "1G", "small", "-o", "small.fa"]
+    subprocess.run(command, check=True)  # This one copies the block, and so does hold it.
+    _, status, usage = os.wait4(subprocess.Popen(command).pid, 0)
+    assert status == 0 and usage.ru_maxrss < 64 << 10, usage
+    assert read("small.fa") == SMALL
+
+
 def test_a_killed_job_leaves_the_old_file():
     out = folder_with_old_answer("killed")
     job = start("chr1", "-o", out)
@@ -121,6 +129,7 @@ subprocess.run([PROGRAM, "index", "ref.fa", "-o", "ref.fa.fai"], check=True)
 children = []
 try:
     test_a_whole_chromosome_needs_little_memory()
+    test_reading_the_largest_block_needs_little_memory()
     test_a_killed_job_leaves_the_old_file()
     test_a_failed_write_leaves_only_the_old_file()
     test_jobs_that_share_a_file_leave_one_whole_answer()
