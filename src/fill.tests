@@ -152,3 +152,30 @@ test "small blocks share one sync if they're neighbors, or if no other job is co
   job.fill_blocks(List.filled_by(140, position => position * step))
   expect Disk.sync_yielding.calls.size == syncs + 2  // The second is for their marks.
 }
+
+type Pages = Int where 1 <= it <= 700
+
+test "at any block size, a job checks all of a ready block while holding little of it" (
+  pages: Pages,
+  at: u32,
+) {
+  size = 700 * page_bytes - 5
+  io.save("long", "ACGTN".repeat(size / 5))
+  var jobs = List.filled_by(3, _ => {
+    origin = Source.open("long")
+    local = cache.open("cache", origin, pages * page_bytes)
+    Job.new(origin, local)
+  })
+
+  block = jobs[0].local.grid.span_of(0)
+  place = Int(at) % block.to
+  jobs[0].fill([block])
+
+  first_call = Disk.read_at.calls.size
+  expect jobs[1].fill_and_read(Span { from: place, to: place + 1 }) == ["ACGTN"[place % 5]]
+  expect Disk.read_at.calls[first_call..].all(call => call.result is :ok(n) and n <= 1 << 20)
+
+  file = io.open_to_write("cache/{io.list_names("cache")[0]}")
+  file.write_at(file.size() - size + place, "X")
+  expect jobs[2].fill([Span { from: 0, to: 1 }]) fails sparse.Damaged {}
+}
