@@ -39,7 +39,7 @@ A region is `NAME`, `NAME:FIRST` or `NAME:FIRST-LAST`. Positions count from 1 an
 | `--index FILE` | The index, if it isn't `SOURCE.fai`. It may be a pipe. `report` takes this too |
 | `-o, --output FILE` | Save the answer as FILE, as below. `-` is standard output. `index` takes this too |
 | `-w, --width N` | Letters in a line of output: 60 by default, or 0 for one line |
-| `--block-size SIZE` | For a new copy: 256K by default, or any multiple of 4K up to 1G |
+| `--block-size SIZE` | For a new copy: 256K by default, or any multiple of 4K up to 1G. The job that copies a block holds it in memory |
 | `--wait TIME` | Give up if another job holds things up this long, such as `90s`. By default it waits |
 
 In any command, an option can only be given once. Regions may repeat. `--bed` and `--regions` can't

@@ -41,7 +41,7 @@ for job in JOBS:
     with open(f"{job}.txt", "w") as regions:
         regions.writelines(f"c:{at}-{at}\n" for at in positions(job))
 
-for size in sys.argv[1:] or ["4K", "8K", "16K", "64K", "256K", "16M"]:
+for size in sys.argv[1:] or ["4K", "8K", "16K", "64K", "256K", "16M", "1G"]:
     in_turn = seconds_for(size, 1, 600)
     for count in [2, 16, 64]:
         seconds_for(size, count, 2 * in_turn)

@@ -110,7 +110,7 @@ pub fn Job.fill(edit self, spans: [Span]) {
     invariant every earlier, _ in old @checked { @checked.has(earlier) }
     invariant every done in needed[..position] { @checked.has(done) }
 
-    @checked[block] = @local.verify(block).chunks(page_bytes).map(page => crc.crc32c(0, page))
+    @checked[block] = @local.verify(block)
   }
 }
 

@@ -1,4 +1,5 @@
 // These tests run the real main on a simulated machine.
+import crc
 import file_details
 import sim
 import system
@@ -262,7 +263,8 @@ fn compare_with_source(name: Str) -> List<Int> {
     if not local.state(block).is_ready { continue }
     span = local.grid.span_of(block)
     expect local.read(span) == original[span.from..span.to]
-    expect local.verify(block) == original[span.from..span.to]
+    expect local.verify(block)
+      == original[span.from..span.to].chunks(4096).map(page => crc.crc32c(0, page))
     ready.push(block)
   }
 

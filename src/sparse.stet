@@ -22,6 +22,9 @@ const tally_at = page_bytes
 const states_at = 2 * page_bytes
 const checksum_bytes = 4
 
+// A block is checked this much at a time, so that many jobs can share large ones.
+const verified_piece_bytes = 256 * page_bytes
+
 data Header { stamp: Stamp, block_size: BlockSize }
 
 Header is Bytes { is_saved = true }
@@ -268,17 +271,56 @@ pub fn SparseCopy.sync(self) {
   }
 }
 
-// Returns a ready block's bytes, and fails unless they're still what was copied into it.
-pub fn SparseCopy.verify(self, block: Size) -> List<u8> {
-  claim if succeeds {
-    @has_read(:block(block), result)
-      and @has_read(:checksum(block), crc.crc32c(0, result).le_bytes())
+// Fails unless a ready block's bytes are still what was copied into it. Returns a checksum of each
+// of its pages.
+pub fn SparseCopy.verify(self, block: Size) -> List<u32> {
+  claim every file: List<u8> {
+    if succeeds and copy_reads_as(file) {
+      whole = @grid.span_of(block)
+      whole.to <= file.size
+        and @has_read(:checksum(block), crc.crc32c_of(0, file[whole.from..whole.to]).le_bytes())
+    }
   }
 
   saved = @read_at(@checksums_at() + checksum_bytes * block, checksum_bytes)
-  contents = @read(@grid.span_of(block))
-  if saved.le32(0) != crc.crc32c(0, contents) { fail Damaged {} }
-  contents
+  span = @grid.span_of(block)
+  var checksum: u32 = 0, page_checksums = List<u32>(), from = span.from
+  while from < span.to {
+    invariant span.from <= from <= span.to
+    invariant every file: List<u8> {
+      if copy_reads_as(file) and from > span.from {
+        from <= file.size and checksum == crc.crc32c_of(0, file[span.from..from])
+      }
+    }
+
+    invariant from > span.from or checksum == 0
+
+    to = min(from + verified_piece_bytes, span.to)
+    piece = @read(Span { from, to })
+    prove every file: List<u8> {
+      if to <= file.size {
+        crc.crc32c_of(crc.crc32c_of(0, file[span.from..from]), file[from..to])
+          == crc.crc32c_of(0, file[span.from..to])
+      }
+    } by {
+      if to <= file.size { checksums_chain(file, span.from, from, to) }
+    }
+
+    checksum = crc.crc32c(checksum, piece)
+    page_checksums.append(piece.chunks(page_bytes).map(page => crc.crc32c(0, page)))
+    from = to
+  }
+
+  if saved.le32(0) != checksum { fail Damaged {} }
+  page_checksums
+}
+
+proof fn checksums_chain(file: [u8], from: Int, middle: Int, to: Int) {
+  require 0 <= from <= middle <= to <= file.size
+  claim crc.crc32c_of(crc.crc32c_of(0, file[from..middle]), file[middle..to])
+    == crc.crc32c_of(0, file[from..to])
+
+  crc.register_after_split(0xffff_ffff, 0x82f6_3b78, file[from..to], middle - from, to - middle)
 }
 
 // Returns the bytes at these offsets of the source. Their blocks have to be ready.

@@ -26,7 +26,7 @@ test "one job sees what another has written" {
 
   reader = reopen()
   expect reader.state(0) == :missing and reader.state(1) == :ready
-  expect reader.verify(1) == "ACG".bytes
+  expect reader.verify(1) == [crc.crc32c(0, "ACG")]
   expect reader.read(Span { from: 4097, to: 4099 }) == "CG".bytes
 }
 
