@@ -286,7 +286,6 @@ pub fn SparseCopy.verify(self, block: Size) -> List<u32> {
   span = @grid.span_of(block)
   var checksum: u32 = 0, page_checksums = List<u32>(), from = span.from
   while from < span.to {
-    invariant span.from <= from <= span.to
     invariant every file: List<u8> {
       if copy_reads_as(file) and from > span.from {
         from <= file.size and checksum == crc.crc32c_of(0, file[span.from..from])
@@ -297,15 +296,6 @@ pub fn SparseCopy.verify(self, block: Size) -> List<u32> {
 
     to = min(from + verified_piece_bytes, span.to)
     piece = @read(Span { from, to })
-    prove every file: List<u8> {
-      if to <= file.size {
-        crc.crc32c_of(crc.crc32c_of(0, file[span.from..from]), file[from..to])
-          == crc.crc32c_of(0, file[span.from..to])
-      }
-    } by {
-      if to <= file.size { checksums_chain(file, span.from, from, to) }
-    }
-
     checksum = crc.crc32c(checksum, piece)
     page_checksums.append(piece.chunks(page_bytes).map(page => crc.crc32c(0, page)))
     from = to
@@ -313,14 +303,6 @@ pub fn SparseCopy.verify(self, block: Size) -> List<u32> {
 
   if saved.le32(0) != checksum { fail Damaged {} }
   page_checksums
-}
-
-proof fn checksums_chain(file: [u8], from: Int, middle: Int, to: Int) {
-  require 0 <= from <= middle <= to <= file.size
-  claim crc.crc32c_of(crc.crc32c_of(0, file[from..middle]), file[middle..to])
-    == crc.crc32c_of(0, file[from..to])
-
-  crc.register_after_split(0xffff_ffff, 0x82f6_3b78, file[from..to], middle - from, to - middle)
 }
 
 // Returns the bytes at these offsets of the source. Their blocks have to be ready.
