@@ -1,7 +1,8 @@
 # Notes
 
 ## Open questions
-None.
+- Should a BED file whose lines end in CR alone be refused? It's read as one line, so a job can exit
+  with 0 having printed only the first feature. Rule 9 is taken to count lines that end in LF or CR LF.
 
 ## Rules that must always hold
 The owner has accepted the exceptions that README.md lists under "Limits".
@@ -58,7 +59,7 @@ The owner has accepted the exceptions that README.md lists under "Limits".
   `--wait`, it warns and answers anyway. A power cut may lose the last jobs' counts.
 - A job opens its output file only when it would have begun to print. So a bad request is reported
   before a bad FILE, and a job that fails before then never opens a named pipe.
-- Standard error isn't checked, so a job's messages go where they're sent, even with `2>>` to an input.
+- Rule 10 is about answers. A job's messages go wherever they're sent, even by `2>>` to an input.
 - An output file is on the disk once its job exits with 0. If only the last sync fails, the job exits
   with 3 though FILE has the whole answer.
 - An output file that's replaced keeps its permissions, and its other hard links keep the old

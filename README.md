@@ -134,7 +134,7 @@ that's only tested.
 - *Saving.* A `get` that succeeds makes the same bytes with `--output` as without. `get` and `index`
   save only to the file that was named, or to where the system says that name leads, after seeing that
   it isn't the source. A `get` saves or prints only after seeing that its output is neither the source
-  nor its index file. That the file then has those bytes, and never a part of them, is only tested.
+  nor its index file. That the output then has those bytes, and never a part of them, is only tested.
 - *The copy's file.* It holds a header, the report's counts, and each block with its checksum and its
   ready mark. At any size, these all fit in the file and no two overlap. Writing a block, a mark or
   the counts touches nothing else, and a block is read from where it was written. Each block has an
@@ -150,7 +150,7 @@ that's only tested.
 - *Versions.* A job finds the source unchanged only if, opened afresh, it has the size, inode, mtime
   and ctime that the job began with. It uses only a copy that's labeled with those. It begins a new
   copy only after pausing, and then finding the source unchanged.
-- *Starting over.* A job reads its index a second time only if it has seen that it's a regular file.
+- *Starting over.* A `get` reads its index again only if it has seen that it's a regular file.
 - *Waiting.* A job has no block locked while it waits for other jobs, or when it goes on to print. One
   that fails keeps its locks until it closes the copy. A job that has locked the cache folder, to
   make a copy, waits for neither a block nor the source.
@@ -170,8 +170,10 @@ that's only tested.
   "Limits".
 - That an output file gets the whole answer or stays as it was, and what's said if it can't be saved.
   This uses real kills, pipes and devices, a chromosome of 240 million letters, and a simulated kill,
-  power cut, failing disk or second job at each of a job's file operations. So is telling a descriptor's
-  name from an ordinary link.
+  power cut, failing disk or second job at each of a job's file operations.
+- Telling a descriptor's name from an ordinary link, whatever the job's streams are redirected to.
+- That jobs don't slow each other down: a job among others holds few locks, and checks a large block
+  in little memory. slow/crowd.py, which is run by hand, times 64 jobs with blocks of 4K to 1G.
 - Reading the command line and the index, and the check of the index against the source. That a
   repeated option is refused, and so is one input for both `--bed` and `--regions`.
 - That a job which starts over keeps a piped index, and reads an index file afresh.

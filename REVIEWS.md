@@ -1,4 +1,7 @@
 # Reviews
+Each review is of the commit that it names. These have been fixed since: the first review's bugs 1 and
+2, apart from descriptors (see README.md's "Limits"), the second's bug 1, repeated options, and an
+output that replaces the index.
 
 ## 2027-01-07, at d588987
 
