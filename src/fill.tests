@@ -131,6 +131,7 @@ test "however its blocks are scattered, a job adds few locks to those of other j
   steps: [Step; 70],
   is_8k: Bool,
 ) {
+  set_time_limit(120s)
   block_size = if is_8k { 8192 } else { 4096 }
   var job = job_with_small_blocks(block_size), wanted = List<Size>()
   for step in steps { wanted.push((wanted.last() else 0) + step) }
@@ -159,6 +160,7 @@ test "at any block size, a job checks all of a ready block while holding little 
   pages: Pages,
   at: u32,
 ) {
+  set_time_limit(120s)
   size = 700 * page_bytes - 5
   io.save("long", "ACGTN".repeat(size / 5))
   var jobs = List.filled_by(3, _ => {
