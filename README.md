@@ -48,9 +48,10 @@ both be standard input, or the same pipe, by any name.
 It exits with 1 for a bad region or BED line or an index that doesn't fit the source, 2 for a bad
 command line, 3 for a file that can't be read or written, and 4 if it's worth trying again later.
 
-A cache holds one copy of each source, and it or any of its files can be deleted at any time. When a
-source changes, the next job starts a new copy. For several users to share a cache, give them a
-group-writable setgid folder and `umask 002`.
+A cache holds a copy of each source, which the symbolic links to that source share. When a source
+changes, the next job starts a new copy. You can delete the cache's files at any time, and the folder
+too unless jobs reach it by a link. For several users to share a cache, give them a group-writable
+setgid folder and `umask 002`.
 
 ## Saving an answer
 
@@ -62,9 +63,9 @@ to one file, it ends up with one job's whole answer. A killed job may leave a hi
 beside it.
 
 A symbolic link is followed, and stays a link. A pipe, a terminal or a device such as `/dev/null` is
-written to directly. Missing folders aren't made. The source is never replaced, and nor is the index
-that a `get` is using, by any name or link. `>>` to either is refused too. If the answer can't be
-saved, the job names the file, says why and exits with 3.
+written to directly. Missing folders aren't made. An answer never replaces the source, or the index
+that a `get` is using, by any name or link, and adding an answer to either with `>>` is refused too. If
+the answer can't be saved, the job names the file, says why and exits with 3.
 
 ## BED files
 
@@ -96,23 +97,39 @@ fetched or printed, and the message has the number of the first such line.
 
 ## Limits
 
-- **A kill after a failed sync.** If a job's sync fails, and it's killed before it removes the copy
-  or can't remove it, the next job may mark blocks ready that aren't on the disk. If they're then
-  lost, their checksums catch it, and the whole copy is replaced.
-- **An old index that stays in step.** An old index passes the check, and gives wrong letters, if a
-  sequence's ends and the line breaks around what you ask for are at the same offsets, but other
-  records or uneven lines are hidden in between. Make a new index whenever the source changes.
-- **Changes that the file system doesn't report.** A change is only noticed by the source's size,
-  inode, mtime or ctime. A write through `mmap` on tmpfs changes none of them, and an answer can
-  then mix old and new blocks. Replacing the source by a rename is safe there too.
-- **A private source needs a private cache folder.** A copy gets the umask's permissions and not the
-  source's, so others who can enter the cache folder may be able to read it.
-- **An output that names a descriptor.** `--output` with a name such as `/dev/stdout` or `/dev/fd/3`,
-  or a link to such a name, gives no more protection than `>`. The file behind it can be left with a
-  part of an answer.
-- **Outputs that are refused.** The limits in package.stet keep `--output` from following a link that
-  is inside the cache folder and leads out of it, since anyone who shares the cache could plant one.
-  The only devices that it writes to are terminals, `/dev/null`, `/dev/zero` and `/dev/full`.
+**The source and the cache**
+- A change to the source is only noticed by its size, inode, mtime or ctime. A write through `mmap` on
+  tmpfs changes none of them, and an answer can then mix old and new blocks. Replacing the source by a
+  rename is safe there too.
+- Each hard link to a source gets its own copy, and making one counts as a change, so use symbolic
+  links. The copies of sources that are gone stay in the cache until you delete them.
+- A job exits with 3 if the source is missing, even for a moment, or if the cache is a link to a folder
+  that has been deleted.
+- A private source needs a private cache folder. A copy gets the umask's permissions and not the
+  source's, so others who can enter the folder may be able to read it.
+- If a job's sync fails, and it's killed before it removes the copy or can't remove it, the next job
+  may mark blocks ready that aren't on the disk. If they're then lost, their checksums catch it, and
+  the whole copy is replaced.
+- A job with small scattered blocks syncs more often while other jobs are copying. That hasn't been
+  timed on a disk with slow syncs.
+
+**Indexes, BED files and the report**
+- An old index passes the check, and gives wrong letters, if a sequence's ends and the line breaks
+  around what you ask for are at the same offsets, but other records or uneven lines are hidden in
+  between. Make a new index whenever the source changes.
+- `index` doesn't wait for a program that's still writing the source, and it can take a final `;`
+  comment for letters. The names in an index must be UTF-8.
+- Lines end in LF or CR LF. A BED file with CR alone is read as one line, so a job can lose features
+  and still exit with 0. A byte-order mark makes line 1 of a BED or FASTA file bad.
+- `report` doesn't check the index against the source's bytes, or notice damaged blocks.
+
+**Output**
+- `--output` with the name of a descriptor, such as `/dev/stdout` or `/dev/fd/3`, or with a link to
+  one, gives no more protection than `>`. The file behind it can be left with a part of an answer.
+- Messages and reports go wherever they're redirected, even onto the source or its index.
+- `--output` won't follow a link that is inside the cache folder and leads out of it, since anyone who
+  shares the cache could plant one. The only devices that it writes to are terminals, `/dev/null`,
+  `/dev/zero`, `/dev/full`, `/dev/random` and `/dev/urandom`. The limits in package.stet enforce both.
 
 ## How sure it is
 
