@@ -1275,3 +1275,61 @@ test "a region may be asked for twice" with scenarios {
       == printed(">chr2\nacgt\n>chr1:7-12\nGTTTGG\n>chr2\nacgt\n")
   })
 }
+
+test "a copy keeps its first block size, and the report counts each job" with scenarios {
+  with_readme_reference(() => {
+    expect run_report() == printed("The cache has no copy of the source as it is now.\n")
+    expect run_command(get_command("-w 0 -r - chr2:2"), input: " chr1:1,0 \r\n\nchr1:17-\n")
+      == printed(">chr2:2\ncgt\n>chr1:1,0\nTGGCCAANN\n>chr1:17-\nNN\n")
+    expect run_command("get ref.fa -c cache --block-size 1M --wait 1s chr1:8-9")
+      == printed(">chr1:8-9\nTT\n")
+    expect run_report() == printed("""
+      source                    43 bytes, in 1 block of 4K
+      coverage                  100.0%, 43 bytes, in 1 block
+      jobs answered             2
+      copying avoided           43 bytes that other jobs had copied
+      being copied              0 blocks
+      left by dead jobs         0 blocks
+      recovered from dead jobs  0 blocks
+
+      sequence  letters  in the copy  coverage
+      chr1           18           18    100.0%
+      chr2            4            4    100.0%
+
+      """)
+  })
+}
+
+test "the index command takes CR LF and an empty sequence, but not uneven lines" with scenarios {
+  with_readme_reference(() => {
+    write_file("ref.fa", ">a x\r\nACG\r\nT\r\n>nil\r\n>b\r\nGG\r\nC")
+    expect run_command("index ref.fa")
+      == printed("a\t4\t6\t3\t5\nnil\t0\t20\t0\t0\nb\t3\t24\t2\t4\n")
+
+    write_file("ref.fa", ">a\nACGT\nAC\nACGT\n")
+    expect run_command("index ref.fa") == refused(
+      1,
+      "line 4 of the source: only the last line of a sequence can differ in length, "
+        + "and it can't be longer",
+    )
+  })
+}
+
+test "a region that's both a name and a part of another sequence is refused" with scenarios {
+  with_readme_reference(() => {
+    write_file("ref.fa", ">a\nACGT\n>a:2\nGG\n")
+    write_file("ref.fa.fai", "a\t4\t3\t4\t5\na:2\t2\t13\t2\t3\n")
+    expect run_command("get ref.fa -c cache a:2") == refused(
+      1,
+      "region a:2: it's both a name and a part of another sequence, so add :1- for the name",
+    )
+  })
+}
+
+test "an old index is refused if its sequence has been renamed" with scenarios {
+  with_readme_reference(() => {
+    write_file("ref.fa", ">chr1 demo\nACGTACGT\nTTGGCCAA\nNN\n>chr9\nacgt\n")
+    expect run_command("get ref.fa -c cache chr2")
+      == refused(1, "the index doesn't match the source at chr2")
+  })
+}
