@@ -1,7 +1,7 @@
 // Checks records against the file's bytes, and prints them as FASTA.
+import ./batches { Batcher }
 import ./fasta { Sequence, Span }
 import ./fill { Job }
-import ./output { Output }
 import ./records { Piece, Record, joined }
 import ./sparse { copy_reads_as }
 
@@ -160,12 +160,12 @@ pub fn write<E>(wanted: [Record], width: Size, job: Job, send: fn([u8]) fails E)
   // Whatever the copy holds, all of each record is sent, once and in order, and nothing else is.
   claim every file: List<u8> {
     if succeeds and copy_reads_as(file) {
-      last Output.flush(flushed) returned _
+      last Batcher.flush(flushed) returned _
         and flushed.sent == wanted.flat_map(record => as_fasta(record, width, file))
     }
   }
 
-  claim Output.new.calls.size <= 1
+  claim Batcher.new.calls.size <= 1
 
   // It only refuses a record that isn't laid out as the index says.
   claim every file: List<u8> {
@@ -174,7 +174,7 @@ pub fn write<E>(wanted: [Record], width: Size, job: Job, send: fn([u8]) fails E)
     }
   }
 
-  var out = Output()
+  var out = Batcher()
   for done, record in wanted {
     invariant every file: List<u8> {
       if copy_reads_as(file) {
@@ -192,7 +192,7 @@ fn write_record<E>(
   record: Record,
   width: Size,
   job: Job,
-  edit out: Output,
+  edit out: Batcher,
   send: fn([u8]) fails E,
 ) {
   claim every file: List<u8> {
@@ -243,7 +243,7 @@ fn write_piece<E>(
   width: Size,
   job: Job,
   edit column: Size,
-  edit out: Output,
+  edit out: Batcher,
   send: fn([u8]) fails E,
 ) {
   require width == 0 or column < width

@@ -3,12 +3,13 @@
 import io
 import tasks
 import ./answer
+import ./batches { Batcher }
 import ./bed
 import ./blocks { BlockSize }
 import ./cache
 import ./fill { Job }
 import ./index
-import ./output { Output }
+import ./output
 import ./records { Record }
 import ./regions
 import ./source { Source }
@@ -105,7 +106,7 @@ pub fn print_regions(request: Request, output_path: Path?) {
 }
 
 spec fn is_each_batch_printed() -> Bool {
-  after Output.take_batch(_) returned _ { output.print called }
+  after Batcher.take_batch(_) returned _ { output.print called }
 }
 
 fn deliver(wanted: [Record], width: Size, job: Job, destination: Path?) {
@@ -115,19 +116,19 @@ fn deliver(wanted: [Record], width: Size, job: Job, destination: Path?) {
     written == wanted and written_width == width
   }
 
-  claim never uses Output.take_batch except [answer.write]
+  claim never uses Batcher.take_batch except [answer.write]
   claim never uses Source.read
 
   // Unless they're saved, each is printed once, before the next is taken. Nothing else is.
   claim before output.print(batch) {
     destination is none
-      and last Output.take_batch returned taken
+      and last Batcher.take_batch returned taken
       and batch == taken
       and output.print never failed
-      and after output.print(_) returned _ { Output.take_batch called }
+      and after output.print(_) returned _ { Batcher.take_batch called }
   }
 
-  claim before Output.take_batch(_) {
+  claim before Batcher.take_batch(_) {
     if destination is none { is_each_batch_printed() }
   }
 

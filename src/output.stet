@@ -1,10 +1,8 @@
-// An answer on its way out: gathered into batches, and then printed or saved.
+// An answer's way out: it's printed, or saved as a file.
 import file_changes
 import io
 import system
 import ./descriptors
-
-const batch_bytes = 64 << 10
 
 pub fn stdout_path() -> Path { "/dev/stdout" }
 
@@ -22,35 +20,6 @@ pub data IsInput { path: Path, input: Input }
 
 // Carries a failure to read the answer out through a save, so that it isn't blamed on the file.
 data Unread { cause: io.Error }
-
-// `sent` is all of the batches that have been taken, in order.
-pub unique type Output { pub readonly pending: List<u8>, pub readonly sent: ProofOnly<List<u8>> }
-
-pub fn Output.new() -> Output { Output { pending: [], sent: proof_only([]) } }
-
-// What has been sent, followed by what's waiting to be.
-pub spec fn Output.so_far(self) -> [u8] { @sent + @pending }
-
-pub fn Output.add<E>(edit self, bytes: [u8], send: fn([u8]) fails E) {
-  claim if succeeds { @so_far() == old @so_far() + bytes }
-
-  @pending.extend(bytes)
-  if @pending.size >= batch_bytes { @flush(send) }
-}
-
-pub fn Output.flush<E>(edit self, send: fn([u8]) fails E) {
-  claim if succeeds { @sent == old @so_far() and @pending.is_empty() }
-
-  send(@take_batch())
-}
-
-// A claim can't name the calls of `send`, so it names these.
-fn Output.take_batch(edit self) -> List<u8> {
-  claim result == old @pending and @sent == old @sent + result and @pending.is_empty()
-
-  @sent = proof_only(@sent + @pending)
-  replace(edit @pending, [])
-}
 
 // Whether it has been seen that writing to this path can't change a file that's the `input`.
 pub spec fn spares(path: Path, input: Path) -> Bool {

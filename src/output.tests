@@ -1,4 +1,5 @@
 import system { FakeDisk }
+import ./batches { batch_bytes }
 
 with Fs, Disk, FileInfo, FileControl = FakeDisk.new()
 
