@@ -6,6 +6,8 @@ import system
 // Linux follows no more than this many links in a row.
 const max_links = 40
 
+pub fn stdout_path() -> Path { "/dev/stdout" }
+
 // Returns the descriptor that this path names, by itself or through links, if it names one. They
 // all lead to a name such as /proc/123/fd/0, which is one more link, to the open file.
 pub fn named_by(path: Path) -> Int? {

@@ -1,5 +1,6 @@
 // The index command, for a source that came without an index. It takes the file in pieces, since
 // one line may be a whole chromosome.
+import ./destinations { Destination }
 import ./fasta { Span }
 import ./output
 import ./source { Source }
@@ -35,11 +36,10 @@ type Indexer {
   line_offset: Int = 0,
 }
 
-// With an `output_path`, it saves the index there instead.
-pub fn print_index(source_path: Path, output_path: Path?) {
+pub fn run(source_path: Path, destination: Destination) {
   claim never uses files except [files.read, output.write_file]
   claim before output.write_file(path, _) {
-    output_path == path and output.spares(path, source_path)
+    destination == :file(path) and destination.spares(source_path)
   }
 
   origin = Source.open(source_path)
@@ -51,8 +51,11 @@ pub fn print_index(source_path: Path, output_path: Path?) {
 
   origin.confirm()
   text = indexer.finish()
-  output.keep_apart(output_path, :source, source_path)
-  output.deliver(output_path, send => send(text))
+  destination.keep_apart_from(:source, source_path)
+  match destination {
+    :standard_output => output.print(text)
+    :file(path) => output.save(path, send => send(text))
+  }
 }
 
 fn Indexer.add(edit self, piece: [u8]) {

@@ -3,13 +3,13 @@
 import io
 import tasks
 import ./answer
-import ./batches { Batcher }
 import ./bed
 import ./blocks { BlockSize }
 import ./cache
+import ./delivery { deliver }
+import ./destinations { Destination }
 import ./fill { Job }
 import ./index
-import ./output
 import ./records { Record }
 import ./regions
 import ./source { Source }
@@ -46,10 +46,6 @@ spec fn Request.is_for(self, wanted: [Record], known: index.Index) -> Bool {
     }
 }
 
-spec fn Request.is_spared_by(self, written: Path) -> Bool {
-  output.spares(written, @source_path) and output.spares(written, @index_path)
-}
-
 fn Request.resolve(self, known: index.Index) -> List<Record> {
   claim if succeeds { @is_for(result, known) }
 
@@ -57,23 +53,23 @@ fn Request.resolve(self, known: index.Index) -> List<Record> {
     + @bed_lines.map(line => bed.resolve(known, line, @bed_options))
 }
 
-// With an `output_path`, it saves the answer there instead.
-pub fn print_regions(request: Request, output_path: Path?) {
-  // Nothing is printed until every block is in one copy, and nothing is fetched from then on.
+pub fn run(request: Request, destination: Destination) {
+  // Nothing is delivered until every block is in one copy, and nothing is fetched from then on.
   claim before deliver(_, _, _, _) { last gather_blocks returned _ }
   claim before Source.read(_, _) { deliver never called }
 
-  // It prints once, and what it prints is what was asked for.
+  // It delivers one answer, which is what was asked for.
   claim if succeeds { deliver.calls.size == 1 and deliver never failed }
-  claim before deliver(wanted, width, _, destination) {
-    is_asked_for(wanted, request) and width == request.width and destination == output_path
+  claim before deliver(wanted, width, _, chosen) {
+    is_asked_for(wanted, request) and width == request.width and chosen == destination
   }
 
   claim never uses Stdout except [deliver]
 
   // Wherever the answer goes, that isn't the source or the index.
-  claim before output.write_file(path, _) { request.is_spared_by(path) }
-  claim before output.print(_) { request.is_spared_by(output.stdout_path()) }
+  claim before deliver(_, _, _, chosen) {
+    chosen.spares(request.source_path) and chosen.spares(request.index_path)
+  }
 
   // These are the only ways to fetch a block or to mark one, so their claims cover the command.
   claim never uses Source.read except [fill.copy_batch]
@@ -100,52 +96,9 @@ pub fn print_regions(request: Request, output_path: Path?) {
   ]
 
   Gathered { job, wanted } = gather_with_retries(request)
-  output.keep_apart(output_path, :source, request.source_path)
-  output.keep_apart(output_path, :index, request.index_path)
-  deliver(wanted, request.width, job, output_path)
-}
-
-spec fn is_each_batch_printed() -> Bool {
-  after Batcher.take_batch(_) returned _ { output.print called }
-}
-
-fn deliver(wanted: [Record], width: Size, job: Job, destination: Path?) {
-  // The same batches are made, wherever they go.
-  claim if succeeds { answer.write.calls.size == 1 and answer.write never failed }
-  claim before answer.write(written, written_width, _) {
-    written == wanted and written_width == width
-  }
-
-  claim never uses Batcher.take_batch except [answer.write]
-  claim never uses Source.read
-
-  // Unless they're saved, each is printed once, before the next is taken. Nothing else is.
-  claim before output.print(batch) {
-    destination is none
-      and last Batcher.take_batch returned taken
-      and batch == taken
-      and output.print never failed
-      and after output.print(_) returned _ { Batcher.take_batch called }
-  }
-
-  claim before Batcher.take_batch(_) {
-    if destination is none { is_each_batch_printed() }
-  }
-
-  claim if destination is none { is_each_batch_printed() }
-  claim if succeeds { output.print never failed }
-
-  // It only saves to the file that was named.
-  claim before output.write_file(path, _) { destination == path }
-  claim never uses files except [files.read, output.write_file]
-  claim never uses Stdout except [output.print, output.write_file]
-
-  output.deliver(destination, send => {
-    // A save is only told that the answer is complete if it is.
-    claim if succeeds { answer.write returned _ }
-
-    answer.write(wanted, width, job, send)
-  })
+  destination.keep_apart_from(:source, request.source_path)
+  destination.keep_apart_from(:index, request.index_path)
+  deliver(wanted, request.width, job, destination)
 }
 
 fn gather_with_retries(request: Request) -> Gathered {

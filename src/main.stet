@@ -7,6 +7,7 @@ import ./bed
 import ./blocks { BlockSize }
 import ./cache
 import ./descriptors
+import ./destinations { Destination }
 import ./fill
 import ./index
 import ./indexer
@@ -122,14 +123,17 @@ fn read_titles(list: Path?) -> List<Text> {
   titles
 }
 
-fn get(source_path: Path, operands: [Text], options: Get) {
-  // The claims on `print_regions` cover all that the command prints or writes.
-  claim if succeeds {
-    lookup.print_regions.calls.size == 1 and lookup.print_regions never failed
-  }
+fn destination_of(option: cli.FileOrDash?) -> Destination {
+  file = option?.file() else return :standard_output
+  :file(file.path())
+}
 
-  claim never uses Stdout except [lookup.print_regions]
-  claim never uses files except [files.read, lookup.print_regions]
+fn get(source_path: Path, operands: [Text], options: Get) {
+  // The claims on `lookup.run` cover all that the command prints or writes.
+  claim if succeeds { lookup.run.calls.size == 1 and lookup.run never failed }
+
+  claim never uses Stdout except [lookup.run]
+  claim never uses files except [files.read, lookup.run]
 
   if options.misuse(operands) is some(message) { fail cli.invalid("fillref", message) }
 
@@ -160,15 +164,14 @@ fn get(source_path: Path, operands: [Text], options: Get) {
     patience: options.wait else forever,
   }
 
-  lookup.print_regions(request, options.output?.file()?.path())
+  lookup.run(request, destination_of(options.output))
 }
 
 fn run() {
   match cli.read<Command>("fillref", reject_repeats: true) {
     :get(file, titles, options) => get(file.path(), titles, options)
-    :index(file, options) => indexer.print_index(file.path(), options.output?.file()?.path())
-    :report(file, options) =>
-      report.print_report(file.path(), options.index?.path(), options.cache.path())
+    :index(file, options) => indexer.run(file.path(), destination_of(options.output))
+    :report(file, options) => report.run(file.path(), options.index?.path(), options.cache.path())
   }
 }
 
@@ -191,7 +194,7 @@ fn main() -> u8 {
       sparse.Damaged(_) => stop(:file_error, "the local copy is damaged")
       sparse.Unsaved(e) => stop(:file_error, "the local copy couldn't be saved: {e.cause}")
       output.Unsaved(e) => stop(:file_error, "the answer couldn't be saved as {e.cause}")
-      output.IsInput(e) =>
+      destinations.IsInput(e) =>
         stop(:file_error, "the answer can't be saved as {e.path}, which is the {e.input}")
       io.Error(e) => stop(if e.reason == :busy { :try_later } else { :file_error }, "{e}")
     }

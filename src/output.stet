@@ -4,56 +4,24 @@ import io
 import system
 import ./descriptors
 
-pub fn stdout_path() -> Path { "/dev/stdout" }
-
 // The answer couldn't be saved. `cause` names the file as the user did.
 pub data Unsaved { cause: io.Error }
 
-fn unsaved(path: Path, cause: io.Error) -> Unsaved {
+pub fn unsaved(path: Path, cause: io.Error) -> Unsaved {
   Unsaved { cause: io.error(path, cause.reason) }
 }
-
-pub type Input = source | index
-
-// The answer would go to one of the job's inputs, which a job never changes.
-pub data IsInput { path: Path, input: Input }
 
 // Carries a failure to read the answer out through a save, so that it isn't blamed on the file.
 data Unread { cause: io.Error }
 
-// Whether it has been seen that writing to this path can't change a file that's the `input`.
-pub spec fn spares(path: Path, input: Path) -> Bool {
-  io.is_same_file(path, input) returned false
-    or any io.stat(asked) returned found { asked == input and found?.kind != :file }
-}
-
-// Fails if an answer that's sent to `destination`, or else printed, would change this input.
-pub fn keep_apart(destination: Path?, input: Input, input_path: Path) {
-  claim if succeeds { spares(destination else stdout_path(), input_path) }
-
-  path = destination else stdout_path()
-  is_same = io.is_same_file(path, input_path) catch cause { fail unsaved(path, cause) }
-
-  // A terminal may both give the index and take the answer.
-  if is_same and io.stat(input_path)?.kind == :file { fail IsInput { path, input } }
-}
-
-// Prints the batches that `fill` sends, or saves them if there's a `destination`.
-pub fn deliver<E>(
-  destination: Path?,
-  fill: fn(fn([u8]) fails io.Error | Unsaved) fails E | io.Error | Unsaved,
-) fails E | io.Error | Unsaved {
-  path = destination else return fill(print)
-  save(path, fill)
-}
-
-fn print(batch: [u8]) {
+pub fn print(batch: [u8]) {
   claim if succeeds { io.printed() == batch }
 
   io.with_stdout(add => add(batch))
 }
 
-fn save<E>(path: Path, fill: fn(fn([u8]) fails io.Error | Unsaved) fails E | io.Error | Unsaved)
+// Saves the batches that `fill` sends.
+pub fn save<E>(path: Path, fill: fn(fn([u8]) fails io.Error | Unsaved) fails E | io.Error | Unsaved)
     fails E | io.Error | Unsaved {
   write_file(path, add => {
     fill(batch => add(batch) catch cause { fail unsaved(path, cause) }) catch io.Error(cause) {
@@ -103,6 +71,6 @@ fn write_file<E>(path: Path, fill: fn(fn([u8]) fails io.Error) fails E | io.Erro
 fn is_link_to_redirected_file(path: Path) -> Bool {
   io.stat_no_follow(path)?.kind == :link
     and io.stat(path)?.kind == :file
-    and (io.is_same_file(path, stdout_path()) or io.is_same_file(path, "/dev/stderr"))
+    and (io.is_same_file(path, descriptors.stdout_path()) or io.is_same_file(path, "/dev/stderr"))
     and descriptors.named_by(path) is none
 }

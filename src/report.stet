@@ -10,7 +10,7 @@ import ./index { Index }
 import ./source { Source }
 import ./sparse { SparseCopy, State }
 
-pub fn print_report(source_path: Path, index_path: Path?, cache_folder: Path) {
+pub fn run(source_path: Path, index_path: Path?, cache_folder: Path) {
   claim never uses files except [files.read, Disk.lock, Disk.is_locked]
   claim never uses Disk.lock except [SparseCopy.tally]
 
