@@ -55,16 +55,27 @@ fn write_file<E>(path: Path, fill: fn(fn([u8]) fails io.Error) fails E | io.Erro
     fill,
   ]
 
-  // `save_or_print` refuses some devices, such as /dev/zero or a link to /dev/null.
-  if io.stat(path)?.kind == :char_device {
-    device = file_changes.create(path, durable: false)
-    fill(batch => device.add(batch))
-  } else if is_link_to_redirected_file(path) {
-    // Given the link, it would write to the stream. package.stet's limits cover this name too.
-    io.save_or_print(system.any_path(io.real_path(path)), fill)
-  } else {
-    io.save_or_print(path, fill)
+  match target_of(path) {
+    :file(name) => io.save_or_print(name, fill)
+    :device => {
+      device = file_changes.create(path, durable: false)
+      fill(batch => device.add(batch))
+    }
   }
+}
+
+// What an output's path leads to. A `file` is anything that `io.save_or_print` handles, pipes and
+// descriptors included, with the name to give it. It refuses some devices, such as /dev/zero or a
+// link to /dev/null, so a `device` is opened directly.
+type Target = file(Path) | device
+
+fn target_of(path: Path) -> Target {
+  if io.stat(path)?.kind == :char_device { return :device }
+  if not is_link_to_redirected_file(path) { return :file(path) }
+
+  // By the link's name, the answer would be added to the stream, and wouldn't replace the file.
+  // package.stet's limits cover the real name too.
+  :file(system.any_path(io.real_path(path)))
 }
 
 // Whether it's an ordinary link, to a file that happens to be standard output or error as well.
