@@ -14,6 +14,13 @@ pub fn sample(seed: Int = 1) -> Genome {
   Genome { sequences: [("chr1", letters(seed, 18_000)), ("chr2", letters(-seed, 12_000))] }
 }
 
+// The offsets of two letters of the sample's chr1, in blocks 0 and 2.
+pub const early_letter_at = 100
+pub const middle_letter_at = 9000
+
+// The letters in a line, for the tests that generate a layout.
+pub type Width = Int where 1 <= it <= 5000
+
 fn lines(text: Str, width: Int, line_break: Str) -> Text {
   var out = ""
   for at in 0..text.size by width { out += text[at..min(at + width, text.size)] + line_break }
@@ -40,6 +47,11 @@ pub fn Genome.record(self, name: Str, first: Int, last: Int, width: Int = 60) ->
 
 // Each exon is its START and END in the sequence.
 pub data Transcript { sequence: Text, exons: List<(Int, Int)>, is_minus: Bool }
+
+// Its exons are in blocks 1 and 3 of the sample.
+pub fn sample_transcript() -> Transcript {
+  Transcript { sequence: "chr1", exons: [(5000, 5100), (13_010, 13_020)], is_minus: true }
+}
 
 fn Transcript.start(self) -> Int { @exons[0].0 }
 

@@ -1,37 +1,27 @@
 // These tests run the real main on a simulated machine.
-import crc
 import file_details
 import sim
 import system
 import tasks
 import server/scenarios {
-  CommandResult, HostProcess, becomes_true, start_command, main_host, power_loss, read_file,
-  read_file_bytes, run_command, set_disk_fault, wait, write_file,
+  CommandResult, main_host, power_loss, read_file, run_command, set_disk_fault, start_command, wait,
+  write_file,
 }
-import ./genomes { Genome, Transcript, sample }
-
-fn install(genome: Genome) {
-  (fasta, fai) = genome.files()
-  write_file("ref.fa", fasta)
-  write_file("ref.fa.fai", fai)
+import ./genomes {
+  Genome, Transcript, Width, early_letter_at, middle_letter_at, sample, sample_transcript,
 }
-
-fn with_genome(genome: Genome, scene: fn()) {
-  scenarios.run(main, autostart: false, () => {
-    install(genome)
-    scene()
-  })
+import ./scenarios/local_copy {
+  blocks_at, checksums_at, copy_name, damage_copy, has_copy, header_at, read_copy, ready_blocks,
+  stamp_at, states_at, tally_at, with_byte_locked, with_folder_locked,
+}
+import ./scenarios/machine {
+  as_other_program, at_each_file_operation, get_command, install, names_in, overwrite, printed,
+  refused, reported, run_bed, run_get, run_report, run_transcript, start_stuck_job, with_genome,
+  with_readme_reference, with_reference, with_small_reference,
 }
 
-fn get_command(arguments: Str) -> Text { "get ref.fa --cache cache --block-size 4K {arguments}" }
-
-fn run_get(arguments: Str) -> CommandResult { run_command(get_command(arguments)) }
-
-fn printed(text: Str) -> CommandResult { CommandResult { stdout: text } }
-
-fn refused(exit_code: Int, message: Str) -> CommandResult {
-  CommandResult { exit_code, stderr: "fillref: {message}\n" }
-}
+// Only this file can name main, so every scenario starts its machine here.
+pub fn with_machine(scene: fn()) { scenarios.run(main, autostart: false, scene) }
 
 // Answers
 
@@ -55,7 +45,6 @@ test "regions can come from a file or from standard input" with scenarios {
 }
 
 type Position = Int where 1 <= it <= 9000
-type Width = Int where 1 <= it <= 5000
 
 test "any region of any layout matches the letters that the file was made from" (
   ends: [(Position, Position); 3],
@@ -139,7 +128,7 @@ test "an old index is refused if its sequence has been split in two" with scenar
 test "a short line deep in a region is found before anything is printed" with scenarios {
   with_genome(sample(), () => {
     var bytes = sample().files().0.into_bytes()
-    bytes[9000] = '\n'
+    bytes[middle_letter_at] = '\n'
     write_file("ref.fa", bytes)
     expect run_get("chr2 chr1") == refused(1, "the index doesn't match the source at chr1")
   })
@@ -155,20 +144,10 @@ test "long headers, blank lines and a missing last line break are accepted" with
 
 // A source that changes
 
-// A file operation that is held up for 30 s fails, so a pause has to be shorter than that.
-const longest_pause = 20s
-
-// Overwrites the source in place, as another program would.
-fn rewrite_source(genome: Genome) {
-  main_host().run_function(() => {
-    io.open_to_write("ref.fa").write_at(0, genome.files().0) catch e { panic("{e}") }
-  })
-}
-
 test "blocks of the old version aren't used for the new one" with scenarios {
   with_genome(sample(1), () => {
     expect run_get("chr1:5000-6000") == printed(sample(1).record("chr1", 5000, 6000))
-    rewrite_source(sample(2))
+    overwrite("ref.fa", 0, sample(2).files().0)
     expect run_get("chr1:1-18000") == printed(sample(2).record("chr1", 1, 18_000))
   })
 }
@@ -178,20 +157,13 @@ test "whenever the source changes, an answer is all old or all new" with scenari
   with_genome(sample(1), () => {
     if each(false, true) { expect run_get("chr1:1-1").exit_code == 0 }
     is_in_place = each(false, true)
-    operation = each(1..=150)
-    (paused, other) = sim.pause_at_file_operation(
-      operation,
-      longest_pause,
-      () => run_get("chr1:1-18000"),
-      _ => {
-        if is_in_place { rewrite_source(sample(2)) } else { install(sample(2)) }
+    (paused, other) = at_each_file_operation(() => run_get("chr1:1-18000"), meanwhile: () => {
+      if is_in_place { overwrite("ref.fa", 0, sample(2).files().0) } else { install(sample(2)) }
 
-        // Half of the time, another job makes the new version's copy meanwhile.
-        if is_in_place { none } else { some(run_get("chr1:9000-9001")) }
-      },
-    )
+      // Half of the time, another job makes the new version's copy meanwhile.
+      if is_in_place { none } else { some(run_get("chr1:9000-9001")) }
+    })
 
-    if operation == 150 { expect other is none }  // So no operation was left out.
     expect paused.exit_code == 0
     expect [1, 2].any(seed => paused.stdout == sample(seed).record("chr1", 1, 18_000))
     if other is not none {
@@ -208,18 +180,11 @@ test "wherever a job is held up, it leaves a newer version's copy alone" with sc
       install(sample(2))
     }
 
-    operation = each(1..=150)
-    (paused, other) = sim.pause_at_file_operation(
-      operation,
-      longest_pause,
-      () => run_get("chr1:1-1"),
-      _ => {
-        install(sample(3))
-        expect run_get("chr2").exit_code == 0
-      },
-    )
+    (paused, other) = at_each_file_operation(() => run_get("chr1:1-1"), meanwhile: () => {
+      install(sample(3))
+      expect run_get("chr2").exit_code == 0
+    })
 
-    if operation == 150 { expect other is none }  // So no operation was left out.
     expect paused.exit_code == 0
     if other is not none { expect ready_blocks().ends_with([4, 5, 6, 7]) }
   })
@@ -229,47 +194,15 @@ test "a source and its index that are replaced together are never mixed" with sc
   set_time_limit(120s)
   newer = Genome { sequences: [("chr0", "ACGT")] + sample(2).sequences, width: 70 }
   with_genome(sample(1), () => {
-    operation = each(1..=150)
-    (paused, other) = sim.pause_at_file_operation(
-      operation,
-      longest_pause,
-      () => run_get("chr1:1-18000"),
-      _ => install(newer),
-    )
+    (paused, _) =
+      at_each_file_operation(() => run_get("chr1:1-18000"), meanwhile: () => install(newer))
 
-    if operation == 150 { expect other is none }  // So no operation was left out.
     expect paused.exit_code == 0
     expect [sample(1), newer].any(genome => paused.stdout == genome.record("chr1", 1, 18_000))
   })
 }
 
 // Crashes and bad disks
-
-fn copy_name() -> Text? {
-  main_host().edit_disk(disk => disk.files.keys().first_where(name => name.ends_with(".sparse")))
-}
-
-// The numbers of the blocks that are marked ready. The test fails if any isn't the source's.
-fn ready_blocks() -> List<Int> {
-  name = copy_name() else return []
-  main_host().run_function(() => compare_with_source(name) catch e { panic("{e}") })
-}
-
-fn compare_with_source(name: Str) -> List<Int> {
-  original = io.read("ref.fa")
-  local = sparse.SparseCopy.open(io.open(system.any_path(name)))
-  var ready = List<Int>()
-  for block in 0..local.grid.count() {
-    if not local.state(block).is_ready { continue }
-    span = local.grid.span_of(block)
-    expect local.read(span) == original[span.from..span.to]
-    expect local.verify(block)
-      == original[span.from..span.to].chunks(4096).map(page => crc.crc32c(0, page))
-    ready.push(block)
-  }
-
-  ready
-}
 
 test "whatever fails, a block that's marked ready is on the disk" with scenarios {
   set_time_limit(120s)
@@ -356,7 +289,7 @@ test "a copy whose sync fails is thrown away" with scenarios {
     outcome = run_get("chr1")
     expect outcome.exit_code == 3 and outcome.stdout == ""
     expect outcome.stderr.contains("fillref: the local copy couldn't be saved")
-    expect copy_name() is none
+    expect not has_copy()
   })
 }
 
@@ -373,13 +306,19 @@ test "a full disk fails the job, but ready blocks are still served" with scenari
 test "a copy that has been damaged is replaced, and never gives a wrong letter" with scenarios {
   with_genome(sample(), () => {
     expect run_get("chr1").exit_code == 0
-    name = copy_name() else panic("no copy")
-    var contents = read_file_bytes(name) else panic("no copy")
+    at = each(
+      header_at,
+      stamp_at + 10,
+      tally_at + 7,  // This and the next are the highest bytes of the two counts.
+      tally_at + 15,
+      states_at,
+      checksums_at,
+      blocks_at + early_letter_at,
+    )
 
-    // These are in the header, both counts, a state, a checksum and a block. A changed letter is
-    // still a letter.
-    contents[each(0, 30, 4096 + 7, 4096 + 15, 8192, 12_288, 16_384 + 100)] ^= 0x20
-    write_file(name, contents)
+    var contents = read_copy()
+    contents[at] ^= 0x20  // A letter that's changed like this is still a letter.
+    write_file(copy_name(), contents)
     outcome = run_get("chr1:1-18000")
     expect outcome.exit_code == 0 and outcome.stdout == sample().record("chr1", 1, 18_000)
     expect ready_blocks() == [0, 1, 2, 3, 4]
@@ -390,18 +329,12 @@ test "whenever a block is damaged, no wrong letter is printed" with scenarios {
   set_time_limit(120s)
   with_genome(sample(), () => {
     expected = sample().record("chr1", 1, 18_000)
-    (at, byte) = each((100, "X"), (9000, "X"), (9000, "\n"))
-    operation = each(1..=150)
-    (paused, other) = sim.pause_at_file_operation(
-      operation,
-      longest_pause,
+    (at, byte) = each((early_letter_at, "X"), (middle_letter_at, "X"), (middle_letter_at, "\n"))
+    (paused, _) = at_each_file_operation(
       () => run_get("chr1:1-18000"),
-      _ => if copy_name() is some(name) {
-        as_other_program(() => io.open_to_write(system.any_path(name)).write_at(16_384 + at, byte))
-      },
+      meanwhile: () => if has_copy() { damage_copy(at, byte) },
     )
 
-    if operation == 150 { expect other is none }  // So no operation was left out.
     if paused.exit_code == 0 {
       expect paused.stdout == expected
     } else {
@@ -415,15 +348,14 @@ test "whenever a block is damaged, no wrong letter is printed" with scenarios {
 test "a header that's damaged but still reads never gives a wrong letter" with scenarios {
   with_genome(sample(), () => {
     expect run_get("chr2").exit_code == 0
-    name = copy_name() else panic("no copy")
-    contents = read_file_bytes(name) else panic("no copy")
+    (name, contents) = (copy_name(), read_copy())
 
     // A copy with another block size has the same length, and differs only in its header's number.
     write_file(name, "")
     expect run_command("get ref.fa -c cache --block-size {each("8K", "32K")} chr1").exit_code == 0
-    other = read_file_bytes(name) else panic("no copy")
+    other = read_copy()
     expect other.size == contents.size
-    write_file(name, contents[..4096] + other[4096..])
+    write_file(name, contents[..tally_at] + other[tally_at..])
 
     expect run_get("chr1:1-18000") == CommandResult {
       stdout: sample().record("chr1", 1, 18_000),
@@ -437,45 +369,33 @@ test "the cache's files, and its folder, can be deleted at any moment of a job" 
   removes_folder = each(false, true)
   with_genome(sample(), () => {
     if each(false, true) { expect run_get("chr2:1-1").exit_code == 0 }
-    operation = each(1..=150)
-    (paused, other) = sim.pause_at_file_operation(
-      operation,
-      longest_pause,
+    (paused, _) = at_each_file_operation(
       () => run_get("chr1:1-18000"),
-      _ => as_other_program(() => if io.exists("cache") {
+      meanwhile: () => as_other_program(() => if io.exists("cache") {
         for name in io.list_names("cache") { io.remove("cache/{name}") }
         if removes_folder { io.remove("cache") }
       }),
     )
 
-    if operation == 150 { expect other is none }  // So no operation was left out.
     expect paused.stderr is "" | "fillref: the copy was removed, so this job starts over\n"
     expect paused.exit_code == 0 and paused.stdout == sample().record("chr1", 1, 18_000)
   })
 }
 
 test "a job starts over if the cache folder is deleted while it waits for it" with scenarios {
-  with_genome(sample(), () => as_other_program(() => {
-    io.make_folders("cache")
-    lock = io.lock("cache/")
-    job = start_command(get_command("chr1:1-9"))
-    wait(1s)
-    io.remove("cache")
-    _ = take lock
+  with_genome(sample(), () => {
+    job = with_folder_locked(() => {
+      waiting = start_command(get_command("chr1:1-9"))
+      wait(1s)
+      io.remove("cache")
+      waiting
+    })
+
     expect job.wait_for_exit(1m) == 0 and job.stdout() == sample().record("chr1", 1, 9)
-  }))
+  })
 }
 
 // The report
-
-fn run_report() -> CommandResult { run_command("report ref.fa --cache cache") }
-
-// Returns what the report says after this label.
-fn reported(label: Str) -> Text {
-  line =
-    run_report().stdout.lines().first_where(line => line.starts_with(label)) else panic("{label}")
-  line[label.size..].trim()
-}
 
 test "the report shows coverage and the copying avoided" with scenarios {
   with_genome(sample(), () => {
@@ -503,21 +423,11 @@ test "there's nothing to report before the first job, or once the source has cha
   with_genome(sample(1), () => {
     if each(false, true) {
       expect run_get("chr1").exit_code == 0
-      rewrite_source(sample(2))
+      overwrite("ref.fa", 0, sample(2).files().0)
     }
 
     expect run_report() == printed("The cache has no copy of the source as it is now.\n")
   })
-}
-
-// Starts a job that has claimed chr2's four blocks, and is suspended before it has marked them.
-fn start_stuck_job() -> HostProcess {
-  set_disk_fault(:slow(1s))
-  job = start_command(get_command("chr2"))
-  expect becomes_true(1m, () => run_report().stdout.contains("being copied              4 blocks"))
-  job.signal(:stop)
-  set_disk_fault(:ok)
-  job
 }
 
 test "the report follows a dead job's blocks until they're recovered" with scenarios {
@@ -562,20 +472,14 @@ test "a suspended job holds up only those that need its blocks" with scenarios {
   })
 }
 
-// Runs `scene` as another program on the jobs' machine.
-fn as_other_program(scene: fn() fails io.Error) {
-  main_host().run_function(() => scene() catch e { panic("{e}") })
-}
-
 test "a job gives up on a locked folder, and on a source that's never finished" with scenarios {
   with_genome(sample(), () => {
-    as_other_program(() => {
-      io.make_folders("cache")
-      lock = io.lock("cache/")
+    with_folder_locked(() => {
       expect run_get("chr1 --wait 1s")
         == refused(4, "gave up waiting for a job that is making a copy")
-      _ = take lock
+    })
 
+    as_other_program(() => {
       writer = io.open_to_write("ref.fa")
       outcome = run_get("chr1")
       expect outcome.exit_code == 4 and outcome.stdout == ""
@@ -588,10 +492,7 @@ test "a job gives up on a locked folder, and on a source that's never finished" 
 test "a job that's stuck on the tally only keeps others out of the report" with scenarios {
   with_genome(sample(), () => {
     expect run_get("chr2").exit_code == 0
-    name = copy_name() else panic("no copy")
-    as_other_program(() => {
-      file = io.open_to_write(system.any_path(name))
-      expect Disk.lock(file.handle, 4096, 1, each(system.Lock.shared, :exclusive)) is :done
+    with_byte_locked(tally_at, each(system.Lock.shared, :exclusive), () => {
       outcome = run_get("chr1:1-9")
       expect outcome.exit_code == 0 and outcome.stdout == sample().record("chr1", 1, 9)
       expect outcome.stderr.starts_with("fillref: this job won't be in the report")
@@ -601,21 +502,10 @@ test "a job that's stuck on the tally only keeps others out of the report" with 
   })
 }
 
-// Runs `scene` while another program has locked this byte of the copy.
-fn with_byte_locked(at: Int, scene: fn()) {
-  name = copy_name() else panic("no copy")
-  as_other_program(() => {
-    file = io.open_to_write(system.any_path(name))
-    expect Disk.lock(file.handle, at, 1, :exclusive) is :done
-    scene()
-    file.close()
-  })
-}
-
 test "a stuck tally holds a job up no longer than --wait" with scenarios {
   with_genome(sample(), () => {
     expect run_get("chr2").exit_code == 0
-    with_byte_locked(4096, () => {
+    with_byte_locked(tally_at, :exclusive, () => {
       job = start_command(get_command("chr1:1-9 --wait 1s"))
       expect job.wait_for_exit(2s) == 0 and job.stdout() == sample().record("chr1", 1, 9)
     })
@@ -624,18 +514,14 @@ test "a stuck tally holds a job up no longer than --wait" with scenarios {
 
 test "whichever lock is held, a job waits for as long as --wait says" with scenarios {
   with_genome(sample(), () => {
-    // Folder, tally, block.
-    (lock_at, exit_code) = each((none, 4), (some(4096), 0), (some(8192), 4))
+    // These are the locks of the folder, the tally and block 0.
+    (lock_at, exit_code) = each((none, 4), (some(tally_at), 0), (some(states_at), 4))
     patience = each(0s, 1s, 7s)
     if lock_at is some(at) {
       expect run_get("chr2").exit_code == 0
-      with_byte_locked(at, () => expect_to_wait(patience, exit_code))
+      with_byte_locked(at, :exclusive, () => expect_to_wait(patience, exit_code))
     } else {
-      as_other_program(() => {
-        io.make_folders("cache")
-        _lock = io.lock("cache/")
-        expect_to_wait(patience, exit_code)
-      })
+      with_folder_locked(() => { expect_to_wait(patience, exit_code) })
     }
   })
 }
@@ -649,7 +535,7 @@ fn expect_to_wait(patience: Duration, exit_code: Int) {
 test "a report that's held up by a stuck tally is worth trying again" with scenarios {
   with_genome(sample(), () => {
     expect run_get("chr2").exit_code == 0
-    with_byte_locked(4096, () => { expect run_report().exit_code == 4 })
+    with_byte_locked(tally_at, :exclusive, () => { expect run_report().exit_code == 4 })
   })
 }
 
@@ -658,20 +544,13 @@ test "a job whose sync failed keeps its blocks until it has thrown the copy away
   with_genome(sample(), () => {
     expect run_get("chr2").exit_code == 0
     set_disk_fault(:error_after(1), optional: true)  // The first sync is the folder's.
-    operation = each(1..=150)
-    (failing, other) = sim.pause_at_file_operation(
-      operation,
-      longest_pause,
-      () => run_get("chr1"),
-      _ => {
-        set_disk_fault(:ok)
-        started = start_command(get_command("chr1:1-18000"))
-        wait(1s)
-        started
-      },
-    )
+    (failing, other) = at_each_file_operation(() => run_get("chr1"), meanwhile: () => {
+      set_disk_fault(:ok)
+      started = start_command(get_command("chr1:1-18000"))
+      wait(1s)
+      started
+    })
 
-    if operation == 150 { expect other is none }  // So no operation was left out.
     next = other else {
       expect failing.exit_code == 3
       return
@@ -686,8 +565,7 @@ test "a job whose sync failed keeps its blocks until it has thrown the copy away
 test "no job builds on a copy whose sync failed, even if the folder was busy" with scenarios {
   with_genome(sample(), () => {
     expect run_get("chr2").exit_code == 0
-    as_other_program(() => {
-      _folder = io.lock("cache/")
+    with_folder_locked(() => {
       set_disk_fault(:error_after(1))  // The first sync is the folder's.
       expect run_get("chr1 --wait 1s").exit_code == 3
       set_disk_fault(:ok)
@@ -700,22 +578,6 @@ test "no job builds on a copy whose sync failed, even if the folder was busy" wi
 }
 
 // BED files
-
-fn with_small_reference(scene: fn()) {
-  scenarios.run(main, autostart: false, () => {
-    write_file(
-      "ref.fa",
-      ">chr1 demo\nAACCGTAG\nTTGACCAT\nNNacgtta\nGC\n"
-        + ">amb\nRYKMBVDHSWNUrykmbvdhswnu*-\n>chr1:5\nGGATC\n",
-    )
-    write_file("ref.fa.fai", "chr1\t26\t11\t8\t9\namb\t26\t46\t26\t27\nchr1:5\t5\t81\t5\t6\n")
-    scene()
-  })
-}
-
-fn run_bed(arguments: Str, lines: [Str]) -> CommandResult {
-  run_command(get_command("--bed - {arguments}"), input: lines.join("\n") + "\n")
-}
 
 test "a BED file's features are printed in order, after the regions" with scenarios {
   with_small_reference(() => {
@@ -744,7 +606,7 @@ test "the first bad BED line is named, and nothing is fetched or printed" with s
     lines = ["chr1\t0\t26", "# one too far", "chr1\t20\t27", "nope\t0\t1"]
     expect run_bed("{each("", "--downstream 5")} chr1:1-2", lines)
       == refused(1, "line 3 of the BED file: END exceeds the sequence's length")
-    expect copy_name() is none
+    expect not has_copy()
   })
 }
 
@@ -864,15 +726,6 @@ test "any transcript of any layout matches the letters that the file was made fr
   })
 }
 
-// Its exons are in blocks 1 and 3 of the sample.
-fn sample_transcript() -> Transcript {
-  Transcript { sequence: "chr1", exons: [(5000, 5100), (13_010, 13_020)], is_minus: true }
-}
-
-fn run_transcript(arguments: Str = "") -> CommandResult {
-  run_bed("--strand --split {arguments}", [sample_transcript().bed_line()])
-}
-
 test "a transcript needs only its exons, its flanks and its sequence's ends" with scenarios {
   genome = Genome { sequences: [("chr1", genomes.letters(1, 30_000))], width: each(60, 30_000) }
   with_genome(genome, () => {
@@ -899,15 +752,9 @@ test "whenever the source changes, a transcript and its flanks are all old or al
   // The flank stops sooner in this one, so a job that starts over has to work it out again.
   newer = Genome { sequences: [("chr1", genomes.letters(2, 13_050))], width: 70 }
   with_genome(sample(), () => {
-    operation = each(1..=150)
-    (paused, other) = sim.pause_at_file_operation(
-      operation,
-      longest_pause,
-      () => run_transcript("--upstream 99"),
-      _ => install(newer),
-    )
+    (paused, _) =
+      at_each_file_operation(() => run_transcript("--upstream 99"), meanwhile: () => install(newer))
 
-    if operation == 150 { expect other is none }  // So no operation was left out.
     expect paused.exit_code == 0
     expect [sample(), newer].any(genome => paused.stdout == genome.spliced(sample_transcript(), 99))
   })
@@ -936,10 +783,6 @@ test "a BED job waits for another job's blocks, and takes them over if it dies" 
 
 const old_answer =
   ">old\nTTTTTTTTTTTTTTTTTTTTTTTTTTTTTTTTTTTTTTTTTTTTTTTTTTTTTTTTTTTTTTTTTTTTTTTT\n"
-
-fn names_in(folder: Path) -> List<Text> {
-  main_host().run_function(() => io.list_names(folder) catch e { panic("{e}") })
-}
 
 test "a saved answer is the one that would have been printed" with scenarios {
   with_genome(sample(), () => {
@@ -1008,8 +851,7 @@ test "an answer can be sent to /dev/null" with scenarios {
 }
 
 test "a saved answer and its saved index can be the next job's source" with scenarios {
-  scenarios.run(main, autostart: false, () => {
-    write_file("ref.fa", ">chr1 demo\nAACCGTAG\nTTGACCAT\nNNacgtta\nGC\n>chr2\nGGATC\n")
+  with_reference(">chr1 demo\nAACCGTAG\nTTGACCAT\nNNacgtta\nGC\n>chr2\nGGATC\n", none, () => {
     write_file("out.fa", old_answer)
     expect run_command("index ref.fa -o ref.fa.fai") == printed("")
     line = "chr1\t1\t24\ttx\t0\t-\t1\t24\t0\t3\t3,4,2,\t0,6,21,"
@@ -1036,18 +878,15 @@ test "an index that can't be made or saved leaves the old one" with scenarios {
 }
 
 test "a job finds a whole index at any moment while it's being made again" with scenarios {
+  set_time_limit(120s)
   with_genome(sample(), () => {
-    operation = each(1..=50)
-    (paused, other) = sim.pause_at_file_operation(
-      operation,
-      longest_pause,
+    (paused, _) = at_each_file_operation(
       () => run_command("index ref.fa -o ref.fa.fai"),
-      _ => {
+      meanwhile: () => {
         expect run_get("chr2:1-9") == printed(sample().record("chr2", 1, 9))
       },
     )
 
-    if operation == 50 { expect other is none }  // So no operation was left out.
     expect paused == printed("")
   })
 }
@@ -1155,17 +994,12 @@ test "whenever a block is damaged, no part of an answer is saved" with scenarios
   with_genome(sample(), () => {
     (arguments, whole) = long_answer("chr1")
     expect run_get(arguments) == printed(whole)
-    name = copy_name() else panic("no copy")
     write_file("results/out.fa", old_answer)
-    operation = each(1..=100)
-    (paused, other) = sim.pause_at_file_operation(
-      operation,
-      longest_pause,
+    (paused, _) = at_each_file_operation(
       () => run_get("{arguments} -o results/out.fa"),
-      _ => as_other_program(() => io.open_to_write(system.any_path(name)).write_at(25_000, "X")),
+      meanwhile: () => damage_copy(middle_letter_at, "X"),
     )
 
-    if operation == 100 { expect other is none }  // So no operation was left out.
     if paused.exit_code == 0 {
       expect read_file("results/out.fa") == whole
     } else {
@@ -1183,19 +1017,15 @@ test "however two jobs that save to one file overlap, it has a whole answer" wit
     ((first, first_answer), (second, second_answer)) = (long_answer("chr1"), long_answer("chr2"))
     expect run_get("chr1 chr2").exit_code == 0
     write_file("results/out.fa", old_answer)
-    operation = each(1..=100)
-    (paused, other) = sim.pause_at_file_operation(
-      operation,
-      longest_pause,
+    (paused, _) = at_each_file_operation(
       () => run_get("{first} -o results/out.fa"),
-      _ => {
+      meanwhile: () => {
         expect [old_answer, first_answer].any(allowed => read_file("results/out.fa") == allowed)
         expect run_get("{second} -o results/out.fa").exit_code == 0
         expect read_file("results/out.fa") == second_answer
       },
     )
 
-    if operation == 100 { expect other is none }  // So no operation was left out.
     expect paused == printed("")
     expect [first_answer, second_answer].any(whole => read_file("results/out.fa") == whole)
     expect names_in("results") == ["out.fa"]
@@ -1203,14 +1033,6 @@ test "however two jobs that save to one file overlap, it has a whole answer" wit
 }
 
 // The command line
-
-fn with_readme_reference(scene: fn()) {
-  scenarios.run(main, autostart: false, () => {
-    write_file("ref.fa", ">chr1 demo\nACGTACGT\nTTGGCCAA\nNN\n>chr2\nacgt\n")
-    write_file("ref.fa.fai", "chr1\t18\t11\t8\t9\nchr2\t4\t38\t4\t5\n")
-    scene()
-  })
-}
 
 // Returns the spellings of each option that takes a value. They come from the command's help, so
 // that an option which is added later is tried too.
@@ -1301,8 +1123,7 @@ test "a copy keeps its first block size, and the report counts each job" with sc
 }
 
 test "the index command takes CR LF and an empty sequence, but not uneven lines" with scenarios {
-  with_readme_reference(() => {
-    write_file("ref.fa", ">a x\r\nACG\r\nT\r\n>nil\r\n>b\r\nGG\r\nC")
+  with_reference(">a x\r\nACG\r\nT\r\n>nil\r\n>b\r\nGG\r\nC", none, () => {
     expect run_command("index ref.fa")
       == printed("a\t4\t6\t3\t5\nnil\t0\t20\t0\t0\nb\t3\t24\t2\t4\n")
 
@@ -1316,9 +1137,7 @@ test "the index command takes CR LF and an empty sequence, but not uneven lines"
 }
 
 test "a region that's both a name and a part of another sequence is refused" with scenarios {
-  with_readme_reference(() => {
-    write_file("ref.fa", ">a\nACGT\n>a:2\nGG\n")
-    write_file("ref.fa.fai", "a\t4\t3\t4\t5\na:2\t2\t13\t2\t3\n")
+  with_reference(">a\nACGT\n>a:2\nGG\n", "a\t4\t3\t4\t5\na:2\t2\t13\t2\t3\n", () => {
     expect run_command("get ref.fa -c cache a:2") == refused(
       1,
       "region a:2: it's both a name and a part of another sequence, so add :1- for the name",
