@@ -76,6 +76,10 @@ pub fn refused(exit_code: Int, message: Str) -> CommandResult {
   CommandResult { exit_code, stderr: "fillref: {message}\n" }
 }
 
+pub fn unsaved(file: Str, reason: Str) -> CommandResult {
+  refused(3, "the answer couldn't be saved as \"{file}\": {reason}")
+}
+
 // Interrupting a job
 
 // A file operation that is held up for 30 s fails, so a pause has to be shorter than that.
