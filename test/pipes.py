@@ -11,8 +11,8 @@ import subprocess
 import threading
 import time
 
-PROGRAM = os.environ["PROGRAM"]
-GET = [PROGRAM, "get", "ref.fa", "--cache", "cache"]
+from harness import TIME_LIMIT, run_get, run_tests, start_get, write
+
 SOURCE = b">chr1 demo\nACGTACGT\nTTGGCCAA\nNN\n>chr2\nacgt\n"
 INDEX = b"chr1\t18\t11\t8\t9\nchr2\t4\t38\t4\t5\n"
 REGIONS, REGIONS_ANSWER = b"chr2\n", b">chr2\nacgt\n"
@@ -22,15 +22,6 @@ STDIN_NAMES = ["-", "/dev/stdin", "/dev/fd/0", "/proc/self/fd/0", "/dev/./stdin"
 # Places in the copy, which has one block, and two of that block's states.
 STATE_AT, LETTER_AT = 8192, 16400
 CLAIMED, READY = b"\1", b"\2"
-
-
-def run(*arguments, **options):
-    return subprocess.run([*GET, *arguments], capture_output=True, timeout=30, **options)
-
-
-def write(path, contents):
-    with open(path, "wb") as file:
-        file.write(contents)
 
 
 def pipe_with(contents):
@@ -53,7 +44,7 @@ def file_with(contents):
 
 
 def test_features_and_regions_cannot_share_standard_input():
-    done = run("--bed", "/dev/stdin", "-r", "-", input=b"chr2\n")
+    done = run_get("--bed", "/dev/stdin", "-r", "-", input=b"chr2\n")
     assert (done.returncode, done.stdout) == (2, b""), done
 
 
@@ -61,7 +52,7 @@ def test_standard_input_is_one_input_by_any_name():
     kinds = [pipe_with, socket_with, file_with]
     for bed, regions, opened in itertools.product(STDIN_NAMES, STDIN_NAMES, kinds):
         with opened(REGIONS) as stdin:
-            done = run("--bed", bed, "-r", regions, stdin=stdin)
+            done = run_get("--bed", bed, "-r", regions, stdin=stdin)
         assert (done.returncode, done.stdout) == (2, b""), done
         assert b"standard input" in done.stderr, done
 
@@ -70,7 +61,7 @@ def test_no_pipe_is_read_for_both():
     with pipe_with(REGIONS) as pipe:
         name = f"/dev/fd/{pipe.fileno()}"
         for bed, regions in [(name, name), (name, "-"), ("-", name), ("named", "./named")]:
-            done = run("--bed", bed, "-r", regions, stdin=pipe, pass_fds=[pipe.fileno()])
+            done = run_get("--bed", bed, "-r", regions, stdin=pipe, pass_fds=[pipe.fileno()])
             assert (done.returncode, done.stdout) == (2, b""), done
 
 
@@ -79,7 +70,7 @@ def test_inputs_that_are_apart_are_both_answered():
         for on_stdin, on_pipe in itertools.permutations([("--bed", FEATURES), ("-r", REGIONS)]):
             with opened(on_stdin[1]) as stdin, pipe_with(on_pipe[1]) as pipe:
                 arguments = [on_stdin[0], name, on_pipe[0], f"/dev/fd/{pipe.fileno()}"]
-                done = run(*arguments, stdin=stdin, pass_fds=[pipe.fileno()])
+                done = run_get(*arguments, stdin=stdin, pass_fds=[pipe.fileno()])
             assert (done.returncode, done.stdout) == (0, REGIONS_ANSWER + FEATURES_ANSWER), done
 
     # These can be read twice, even if standard input is one of them.
@@ -87,7 +78,7 @@ def test_inputs_that_are_apart_are_both_answered():
     for empty in ["/dev/null", "0"]:
         for regions in [empty, "-"]:
             with open(empty) as stdin:
-                done = run("chr2", "--bed", empty, "-r", regions, stdin=stdin)
+                done = run_get("chr2", "--bed", empty, "-r", regions, stdin=stdin)
             assert (done.returncode, done.stdout) == (0, REGIONS_ANSWER), done
 
 
@@ -102,17 +93,17 @@ def damage(copy):
 
 
 def test_a_job_with_a_piped_index_starts_over():
-    assert run("chr2").returncode == 0
+    assert run_get("chr2").returncode == 0
     with open_copy() as copy:
         damage(copy)
-    done = run("chr2", "--index", "/dev/stdin", input=INDEX)
+    done = run_get("chr2", "--index", "/dev/stdin", input=INDEX)
     assert (done.returncode, done.stdout) == (0, REGIONS_ANSWER), done
 
 
 def run_interrupted(kind, interrupt):
     """Gives a job all of its inputs in one way, and interrupts it while it waits for its block."""
     write("ref.fa", SOURCE)
-    assert run("chr2").returncode == 0
+    assert run_get("chr2").returncode == 0
     with contextlib.ExitStack() as stack:
         copy = stack.enter_context(open_copy())
         fcntl.lockf(copy, fcntl.LOCK_EX, 1, STATE_AT)
@@ -133,16 +124,14 @@ def run_interrupted(kind, interrupt):
                 path = f"/dev/fd/{pipes[-1]}"
             arguments += [f"--{name}", path]
 
-        streams = {"stdout": subprocess.PIPE, "stderr": subprocess.PIPE}
-        job = subprocess.Popen([*GET, *arguments], pass_fds=pipes, **streams)
-        stack.callback(job.kill)
-        deadline = time.monotonic() + 30
+        job = start_get(*arguments, pass_fds=pipes)
+        deadline = time.monotonic() + TIME_LIMIT
         while not has_open(job, copy.name):
             assert job.poll() is None and time.monotonic() < deadline
             time.sleep(0.001)
         interrupt(copy)
         copy.close()
-        stdout, stderr = job.communicate(timeout=30)
+        stdout, stderr = job.communicate(timeout=TIME_LIMIT)
     assert b"starts over" in stderr, stderr
     return subprocess.CompletedProcess(arguments, job.returncode, stdout, stderr)
 
@@ -176,11 +165,4 @@ write("ref.fa.fai", INDEX)
 os.symlink("/dev/stdin", "input")
 os.symlink("/dev/fd", "fds")
 os.mkfifo("named")
-
-test_features_and_regions_cannot_share_standard_input()
-test_standard_input_is_one_input_by_any_name()
-test_no_pipe_is_read_for_both()
-test_inputs_that_are_apart_are_both_answered()
-test_a_job_with_a_piped_index_starts_over()
-test_any_job_that_starts_over_still_has_its_inputs()
-test_a_new_source_needs_a_new_index_which_only_a_file_can_give()
+run_tests(globals())
