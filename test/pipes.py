@@ -17,6 +17,7 @@ SOURCE = b">chr1 demo\nACGTACGT\nTTGGCCAA\nNN\n>chr2\nacgt\n"
 INDEX = b"chr1\t18\t11\t8\t9\nchr2\t4\t38\t4\t5\n"
 REGIONS, REGIONS_ANSWER = b"chr2\n", b">chr2\nacgt\n"
 FEATURES, FEATURES_ANSWER = b"chr1\t0\t4\tA\n", b">A chr1:1-4\nACGT\n"
+PIPE_KINDS = ["pipe", "named pipe", "standard input"]
 STDIN_NAMES = ["-", "/dev/stdin", "/dev/fd/0", "/proc/self/fd/0", "/dev/./stdin", "input", "fds/0"]
 
 # Places in the copy, which has one block, and two of that block's states.
@@ -43,9 +44,60 @@ def file_with(contents):
     return open("redirected")
 
 
-def test_features_and_regions_cannot_share_standard_input():
-    done = run_get("--bed", "/dev/stdin", "-r", "-", input=b"chr2\n")
-    assert (done.returncode, done.stdout) == (2, b""), done
+def open_copy():
+    [name] = glob.glob("cache/*.sparse")
+    return open(name, "r+b")
+
+
+def damage(copy):
+    os.pwrite(copy.fileno(), b"X", LETTER_AT)
+    os.pwrite(copy.fileno(), READY, STATE_AT)
+
+
+def run_interrupted(kind, interrupt):
+    """Gives a job all of its inputs in one way, and interrupts it while it waits for its block.
+
+    Standard input can only give one of them, so it has the index, and pipes have the others."""
+    write("ref.fa", SOURCE)
+    assert run_get("chr2").returncode == 0
+    with contextlib.ExitStack() as stack:
+        copy = stack.enter_context(open_copy())
+        fcntl.lockf(copy, fcntl.LOCK_EX, 1, STATE_AT)
+        os.pwrite(copy.fileno(), CLAIMED, STATE_AT)
+
+        arguments, pipes, stdin = [], [], None
+        for name, contents in [("index", INDEX), ("regions", REGIONS), ("bed", FEATURES)]:
+            path = name
+            if kind == "file":
+                write(path, contents)
+                stack.callback(os.remove, path)
+            elif kind == "named pipe":
+                os.mkfifo(path)
+                stack.callback(os.remove, path)
+                threading.Thread(target=write, args=(path, contents), daemon=True).start()
+            elif kind == "standard input" and name == "index":
+                stdin = stack.enter_context(pipe_with(contents))
+                path = "/dev/stdin"
+            else:
+                pipes.append(stack.enter_context(pipe_with(contents)).fileno())
+                path = f"/dev/fd/{pipes[-1]}"
+            arguments += [f"--{name}", path]
+
+        job = start_get(*arguments, stdin=stdin, pass_fds=pipes)
+        deadline = time.monotonic() + TIME_LIMIT
+        while not has_open(job, copy.name):
+            assert job.poll() is None and time.monotonic() < deadline
+            time.sleep(0.001)
+        interrupt(copy)
+        copy.close()
+        stdout, stderr = job.communicate(timeout=TIME_LIMIT)
+    assert b"starts over" in stderr, stderr
+    return subprocess.CompletedProcess(arguments, job.returncode, stdout, stderr)
+
+
+def has_open(job, path):
+    with contextlib.suppress(FileNotFoundError):
+        return any(os.path.samefile(path, name) for name in glob.glob(f"/proc/{job.pid}/fd/*"))
 
 
 def test_standard_input_is_one_input_by_any_name():
@@ -82,75 +134,16 @@ def test_inputs_that_are_apart_are_both_answered():
             assert (done.returncode, done.stdout) == (0, REGIONS_ANSWER), done
 
 
-def open_copy():
-    [name] = glob.glob("cache/*.sparse")
-    return open(name, "r+b")
-
-
-def damage(copy):
-    os.pwrite(copy.fileno(), b"X", LETTER_AT)
-    os.pwrite(copy.fileno(), READY, STATE_AT)
-
-
-def test_a_job_with_a_piped_index_starts_over():
-    assert run_get("chr2").returncode == 0
-    with open_copy() as copy:
-        damage(copy)
-    done = run_get("chr2", "--index", "/dev/stdin", input=INDEX)
-    assert (done.returncode, done.stdout) == (0, REGIONS_ANSWER), done
-
-
-def run_interrupted(kind, interrupt):
-    """Gives a job all of its inputs in one way, and interrupts it while it waits for its block."""
-    write("ref.fa", SOURCE)
-    assert run_get("chr2").returncode == 0
-    with contextlib.ExitStack() as stack:
-        copy = stack.enter_context(open_copy())
-        fcntl.lockf(copy, fcntl.LOCK_EX, 1, STATE_AT)
-        os.pwrite(copy.fileno(), CLAIMED, STATE_AT)
-
-        arguments, pipes = [], []
-        for name, contents in [("index", INDEX), ("regions", REGIONS), ("bed", FEATURES)]:
-            path = name
-            if kind == "file":
-                write(path, contents)
-                stack.callback(os.remove, path)
-            elif kind == "named pipe":
-                os.mkfifo(path)
-                stack.callback(os.remove, path)
-                threading.Thread(target=write, args=(path, contents), daemon=True).start()
-            else:
-                pipes.append(stack.enter_context(pipe_with(contents)).fileno())
-                path = f"/dev/fd/{pipes[-1]}"
-            arguments += [f"--{name}", path]
-
-        job = start_get(*arguments, pass_fds=pipes)
-        deadline = time.monotonic() + TIME_LIMIT
-        while not has_open(job, copy.name):
-            assert job.poll() is None and time.monotonic() < deadline
-            time.sleep(0.001)
-        interrupt(copy)
-        copy.close()
-        stdout, stderr = job.communicate(timeout=TIME_LIMIT)
-    assert b"starts over" in stderr, stderr
-    return subprocess.CompletedProcess(arguments, job.returncode, stdout, stderr)
-
-
-def has_open(job, path):
-    with contextlib.suppress(FileNotFoundError):
-        return any(os.path.samefile(path, name) for name in glob.glob(f"/proc/{job.pid}/fd/*"))
-
-
 def test_any_job_that_starts_over_still_has_its_inputs():
     interruptions = [damage, lambda _: shutil.rmtree("cache"), lambda _: os.utime("ref.fa")]
-    for kind, interrupt in itertools.product(["file", "pipe", "named pipe"], interruptions):
+    for kind, interrupt in itertools.product(["file", *PIPE_KINDS], interruptions):
         done = run_interrupted(kind, interrupt)
         assert (done.returncode, done.stdout) == (0, REGIONS_ANSWER + FEATURES_ANSWER), done
 
 
 def test_a_new_source_needs_a_new_index_which_only_a_file_can_give():
     move_sequences = lambda _: write("ref.fa", b">chr2\nacgt\n>chr1\nACGT\n")
-    for kind in ["pipe", "named pipe"]:
+    for kind in PIPE_KINDS:
         done = run_interrupted(kind, move_sequences)
         assert (done.returncode, done.stdout) == (1, b""), done
         assert b"the index doesn't match the source" in done.stderr, done

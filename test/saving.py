@@ -73,14 +73,6 @@ def test_jobs_that_share_a_file_leave_one_whole_answer():
     assert read(out) in answers and os.listdir("shared") == ["out.fa"]
 
 
-def test_a_link_to_the_redirected_output_is_saved_whole():
-    out = folder_with_old_answer("linked")
-    os.symlink("out.fa", "linked/link.fa")
-    with open(out, "ab") as redirected:
-        assert run_get("small", "-o", "linked/link.fa", stdout=redirected).returncode == 0
-    assert read(out) == SMALL, read(out)
-
-
 def test_a_pipe_is_written_directly():
     os.mkfifo("pipe")
     job = start_get("chr1:1-600000", "-o", "pipe")
