@@ -17,15 +17,7 @@ pub data Invalid { line_number: Int, flaw: Flaw }
 // The index is the one that the user chose, or else the one beside the source.
 pub fn path_for(source_path: Path, chosen: Path?) -> Path { chosen else "{source_path}.fai" }
 
-// Reads a regular file afresh each time. Anything else, such as a pipe, can only be read once, so
-// its contents are kept in `piped` for the next call.
-pub fn load(path: Path, edit piped: List<u8>?) -> Index {
-  if piped is some(contents) { return parse(contents) }
-  is_file = io.stat(path)?.kind == :file
-  contents = io.read(path)
-  if not is_file { piped = contents }
-  parse(contents)
-}
+pub fn load(path: Path) -> Index { parse(io.read(path)) }
 
 pub fn parse(contents: [u8]) -> Index {
   var sequences = Map<Text, Sequence>(), line_number = 0

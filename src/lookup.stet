@@ -10,6 +10,7 @@ import ./delivery { deliver }
 import ./destinations { Destination }
 import ./fill { Job }
 import ./index
+import ./inputs { Inputs }
 import ./records { Record }
 import ./regions
 import ./source { Source }
@@ -19,11 +20,8 @@ const max_attempts = 3
 const retry_pause = 1s
 
 pub data Request {
-  source_path: Path,
-  index_path: Path,
+  named: inputs.Named,
   cache_folder: Path,
-  titles: List<Text>,
-  bed_lines: List<bed.Line>,
   bed_options: bed.Options,
   width: Size,
   block_size: BlockSize,
@@ -33,24 +31,32 @@ pub data Request {
 // A job that has all of the blocks for these records.
 data Gathered { job: Job, wanted: List<Record> }
 
-// Whether these are the request's records, in its order, by the index that was loaded last.
+// Whether these are the records of the regions and BED lines that were read, in their order, by the
+// index that was loaded last.
 spec fn is_asked_for(wanted: [Record], request: Request) -> Bool {
-  last index.load returned known and request.is_for(wanted, known)
+  last index.load returned known and any inputs.open(named) returned (_, given) {
+    identical(named, request.named) and are_records_of(wanted, given, known, request.bed_options)
+  }
 }
 
-spec fn Request.is_for(self, wanted: [Record], known: index.Index) -> Bool {
-  wanted.size == @titles.size + @bed_lines.size
-    and every i, title in @titles { regions.is_as_titled(wanted[i], title, known) }
-    and every i, line in @bed_lines {
-      bed.is_as_written(wanted[@titles.size + i], line, known, @bed_options)
+spec fn are_records_of(
+  wanted: [Record],
+  given: Inputs,
+  known: index.Index,
+  options: bed.Options,
+) -> Bool {
+  wanted.size == given.titles.size + given.bed_lines.size
+    and every i, title in given.titles { regions.is_as_titled(wanted[i], title, known) }
+    and every i, line in given.bed_lines {
+      bed.is_as_written(wanted[given.titles.size + i], line, known, options)
     }
 }
 
-fn Request.resolve(self, known: index.Index) -> List<Record> {
-  claim if succeeds { @is_for(result, known) }
+fn resolve(given: Inputs, options: bed.Options) -> List<Record> {
+  claim if succeeds { are_records_of(result, given, given.known, options) }
 
-  @titles.map(title => regions.resolve(known, title))
-    + @bed_lines.map(line => bed.resolve(known, line, @bed_options))
+  given.titles.map(title => regions.resolve(given.known, title))
+    + given.bed_lines.map(line => bed.resolve(given.known, line, options))
 }
 
 pub fn run(request: Request, destination: Destination) {
@@ -68,7 +74,7 @@ pub fn run(request: Request, destination: Destination) {
 
   // Wherever the answer goes, that isn't the source or the index.
   claim before deliver(_, _, _, chosen) {
-    chosen.spares(request.source_path) and chosen.spares(request.index_path)
+    chosen.spares(request.named.source_path) and chosen.spares(request.named.index_path)
   }
 
   // These are the only ways to fetch a block or to mark one, so their claims cover the command.
@@ -96,8 +102,8 @@ pub fn run(request: Request, destination: Destination) {
   ]
 
   Gathered { job, wanted } = gather_with_retries(request)
-  destination.keep_apart_from(:source, request.source_path)
-  destination.keep_apart_from(:index, request.index_path)
+  destination.keep_apart_from(:source, request.named.source_path)
+  destination.keep_apart_from(:index, request.named.index_path)
   deliver(wanted, request.width, job, destination)
 }
 
@@ -112,9 +118,15 @@ fn gather_with_retries(request: Request) -> Gathered {
       or any io.stat(asked) returned some(found) { asked == path and found.kind == :file }
   }
 
-  var piped_index: List<u8>? = none
+  // An attempt confirms its version of the source after the index was read.
+  claim before cache.open(_, _, _, _) {
+    after index.load(_) returned _ { Source.confirm returned _ }
+      and after Source.open(_) returned _ { Source.confirm returned _ }
+  }
+
+  var (origin, given) = inputs.open(request.named)
   for _ in 1..max_attempts {
-    return gather(request, edit piped_index) catch failure {
+    return gather(request, origin, given) catch failure {
       match failure {
         source.Changed(_) => Log.line("fillref: the source is changing, so this job starts over")
         sparse.Removed(_) => Log.line("fillref: the copy was removed, so this job starts over")
@@ -123,16 +135,18 @@ fn gather_with_retries(request: Request) -> Gathered {
       }
 
       _ = tasks.sleep(retry_pause)
+      origin = given.reopen(request.named)
       continue
     }
   }
 
-  gather(request, edit piped_index)
+  gather(request, origin, given)
 }
 
-fn gather(request: Request, edit piped_index: List<u8>?) -> Gathered {
+fn gather(request: Request, take origin: Source, given: Inputs) -> Gathered {
   claim if succeeds {
-    last gather_blocks returned _ and is_asked_for(result.wanted, request)
+    last gather_blocks returned _
+      and are_records_of(result.wanted, given, given.known, request.bed_options)
   }
 
   // Printing waits for whoever reads it, so no block is locked by then.
@@ -141,21 +155,12 @@ fn gather(request: Request, edit piped_index: List<u8>?) -> Gathered {
   // A job doesn't leave a copy that has lost its writes without trying to throw it away.
   claim if fails sparse.Unsaved(_) { cache.discard called }
 
-  // The index is read after the source is opened, and before that version is confirmed.
-  claim before index.load(path, _) { path == request.index_path and Source.open returned _ }
-  claim before cache.open(_, _, _, _) {
-    after index.load(_, _) returned _ { Source.confirm returned _ }
-  }
-
   // A bad region or BED line stops the job before it has touched the cache.
-  claim before cache.open(_, _, _, _) { Request.resolve returned _ }
-
-  origin = Source.open(request.source_path)
-  known = index.load(request.index_path, edit piped_index)
+  claim before cache.open(_, _, _, _) { resolve returned _ }
 
   // If the source has changed by now, the index may be the next version's.
   origin.confirm()
-  wanted = request.resolve(known)
+  wanted = resolve(given, request.bed_options)
   local = cache.open(request.cache_folder, origin, request.block_size, request.patience)
 
   var job = Job.new(origin, local, request.patience)

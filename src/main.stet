@@ -6,11 +6,11 @@ import ./answer
 import ./bed
 import ./blocks { BlockSize }
 import ./cache
-import ./descriptors
 import ./destinations { Destination }
 import ./fill
 import ./index
 import ./indexer
+import ./inputs
 import ./lookup
 import ./output
 import ./regions
@@ -95,32 +95,15 @@ table Exit    | code: u8 {
 
 // Returns what's wrong with asking for these options together, if anything is.
 fn Get.misuse(self, operands: [Text]) -> LogLine? {
-  if @bed is some(features) {
-    // Whichever was read first would leave nothing for the other.
-    list = try @regions
-    if descriptors.is_stdin(list.path()) and descriptors.is_stdin(features.path()) {
-      return "--bed and --regions can't both be standard input"
-    }
-
-    if descriptors.is_same_pipe(list.path(), features.path()) {
-      return "--bed and --regions can't both be the same pipe"
-    }
+  if @bed is not none {
+    none
   } else if @strand or @split or @upstream is not none or @downstream is not none {
-    return "--strand, --split, --upstream and --downstream need --bed"
+    "--strand, --split, --upstream and --downstream need --bed"
   } else if operands.is_empty() and @regions is none {
-    return "name a region, or a file of them with --regions or --bed"
+    "name a region, or a file of them with --regions or --bed"
+  } else {
+    none
   }
-
-  none
-}
-
-fn read_titles(list: Path?) -> List<Text> {
-  var titles = List<Text>()
-  io.reader_or_stdin(list).each_line(line => {
-    if not line.trim().is_empty() { titles.push(line.trim().utf8_lossy()) }
-  })
-
-  titles
 }
 
 fn destination_of(option: cli.FileOrDash?) -> Destination {
@@ -137,22 +120,15 @@ fn get(source_path: Path, operands: [Text], options: Get) {
 
   if options.misuse(operands) is some(message) { fail cli.invalid("fillref", message) }
 
-  var titles = copy operands
-  if options.regions is some(list) { titles.append(read_titles(list.path())) }
-
-  // It's read just once, since a job that starts over couldn't read a pipe again.
-  bed_lines = if options.bed is some(file) {
-    bed.feature_lines(io.reader_or_stdin(file.path()).read_all())
-  } else {
-    List<bed.Line>()
-  }
-
   request = lookup.Request {
-    source_path,
-    index_path: index.path_for(source_path, options.index?.path()),
+    named: inputs.Named {
+      source_path,
+      index_path: index.path_for(source_path, options.index?.path()),
+      titles: operands,
+      regions_file: options.regions,
+      bed_file: options.bed,
+    },
     cache_folder: options.cache.path(),
-    titles,
-    bed_lines,
     bed_options: bed.Options {
       uses_strand: options.strand,
       splits: options.split,
@@ -181,6 +157,7 @@ fn main() -> u8 {
   run() catch failure {
     return match failure {
       cli.Error(e) => cli.report(e)
+      inputs.Clash(e) => cli.report(cli.invalid("fillref", e.message))
       index.Invalid(e) => stop(:bad_request, "line {e.line_number} of the index: {e.flaw.message}")
       indexer.Invalid(e) =>
         stop(:bad_request, "line {e.line_number} of the source: {e.flaw.message}")

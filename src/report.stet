@@ -20,7 +20,7 @@ pub fn run(source_path: Path, index_path: Path?, cache_folder: Path) {
     return
   }
 
-  known = index.parse(io.read(index.path_for(source_path, index_path)))
+  known = index.load(index.path_for(source_path, index_path))
   states = local.states()
   text = summary(local, states) + sequence_table(known, local.grid, states)
   io.with_stdout(add => add(text))
