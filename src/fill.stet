@@ -28,6 +28,26 @@ pub data GaveUp {}
 // This job holds the block's lock. If the block `was_abandoned`, a job died while copying it.
 data Claim { block: Size, was_abandoned: Bool }
 
+// The blocks that a job has claimed and has yet to copy, and how many runs of neighbors they make.
+data Batch { claims: List<Claim> = [], runs: Size = 0 }
+
+fn Batch.add(edit self, claimed: Claim) {
+  @claims.push(claimed)
+  if @has_just_begun_a_run() { @runs += 1 }
+}
+
+fn Batch.has_just_begun_a_run(self) -> Bool {
+  [.., previous, latest] = @claims else return true
+  latest.block != previous.block + 1
+}
+
+// Whether the block that was just added has to be the batch's last.
+fn Batch.must_end(self, local: SparseCopy) -> Bool {
+  is_full = @claims.size * local.grid.block_size >= batch_bytes
+  is_scattered = @has_just_begun_a_run() and @runs % batch_runs == 0
+  is_full or (is_scattered and local.has_other_holders())
+}
+
 type Turn = ready | busy | claimed(Claim)
 
 // `checked` has the blocks that this job has found to be ready and intact, and `copied` has those
@@ -217,42 +237,35 @@ fn Job.copy_free_blocks(edit self, pending: [Size]) -> List<Size> {
     }
   }
 
-  var skipped = List<Size>(), batch = List<Claim>(), runs = 0
+  var skipped = List<Size>(), batch = Batch {}
   for position, block in pending {
     invariant every done in pending[..position] {
-      is_known_ready(done) or skipped.has(done) or any item in batch { item.block == done }
+      is_known_ready(done) or skipped.has(done) or any item in batch.claims { item.block == done }
     }
 
     invariant after SparseCopy.try_lock(_, locked) returned true {
-      SparseCopy.unlock(_, locked) returned _ or any item in batch { item.block == locked }
+      SparseCopy.unlock(_, locked) returned _ or any item in batch.claims { item.block == locked }
     }
-
-    invariant position < pending.size or batch.is_empty()
 
     match try_claim(@local, block) {
       :ready => {}
       :busy => skipped.push(block)
       :claimed(claimed) => {
-        if batch.last()?.block != block - 1 { runs += 1 }
-        batch.push(claimed)
+        batch.add(claimed)
+        if batch.must_end(@local) { @finish_batch(edit batch) }
       }
-    }
-
-    var is_full = batch.size * @local.grid.block_size >= batch_bytes
-    if runs == batch_runs and not is_full {
-      is_full = @local.has_other_holders()
-      runs = 0
-    }
-
-    if is_full or (position == pending.size - 1 and not batch.is_empty()) {
-      copy_batch(@origin, @local, batch)
-      for claimed in batch { @copied.add(claimed.block) }
-      batch.clear()
-      runs = 0
     }
   }
 
+  if not batch.claims.is_empty() { @finish_batch(edit batch) }
   skipped
+}
+
+// Copies the batch's blocks, and begins a new one.
+fn Job.finish_batch(edit self, edit batch: Batch) {
+  copy_batch(@origin, @local, batch.claims)
+  for claimed in batch.claims { @copied.add(claimed.block) }
+  batch = Batch {}
 }
 
 fn try_claim(local: SparseCopy, block: Size) -> Turn {
