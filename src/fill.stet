@@ -113,7 +113,7 @@ pub fn Job.fill(edit self, spans: [Span]) {
   }
 
   // It only goes after blocks that have some of these bytes.
-  claim before Job.gather(_, needed) {
+  claim before Job.make_ready(_, needed) {
     every block in needed {
       any span in spans { (old @local.grid).overlaps(block, span) }
     }
@@ -121,7 +121,7 @@ pub fn Job.fill(edit self, spans: [Span]) {
 
   needed = @local.grid.cover(spans).filter(block => not @checked.has(block))
   if needed.is_empty() { return }
-  @gather(needed)
+  @make_ready(needed)
 
   // This saves the marks, even those of a job that died before it could. So a power cut never makes
   // anyone fetch a block that has been in an answer.
@@ -181,7 +181,7 @@ pub fn Job.reused_bytes(self) -> Size {
 }
 
 // Returns once all of the blocks are ready.
-fn Job.gather(edit self, needed: [Size]) {
+fn Job.make_ready(edit self, needed: [Size]) {
   claim if succeeds {
     every block in needed { is_known_ready(block) }
   }

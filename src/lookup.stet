@@ -29,7 +29,7 @@ pub data Request {
 }
 
 // A job that has all of the blocks for these records.
-data Gathered { job: Job, wanted: List<Record> }
+data Prepared { job: Job, wanted: List<Record> }
 
 // Whether these are the records of the regions and BED lines that were read, in their order, by the
 // index that was loaded last.
@@ -61,8 +61,9 @@ fn resolve(given: Inputs, options: bed.Options) -> List<Record> {
 
 pub fn run(request: Request, destination: Destination) {
   // Nothing is delivered until every block is in one copy, and nothing is fetched from then on.
-  claim before deliver(_, _, _, _) { last gather_blocks returned _ }
-  claim before Source.read(_, _) { deliver never called }
+  claim before deliver(_, _, _, _) { last attempt returned _ }
+  claim before prepare(_) { deliver never called }
+  claim never uses Source.read except [prepare]
 
   // It delivers one answer, which is what was asked for.
   claim if succeeds { deliver.calls.size == 1 and deliver never failed }
@@ -101,16 +102,20 @@ pub fn run(request: Request, destination: Destination) {
     deliver,
   ]
 
-  Gathered { job, wanted } = gather_with_retries(request)
+  Prepared { job, wanted } = prepare(request)
   destination.keep_apart_from(:source, request.named.source_path)
   destination.keep_apart_from(:index, request.named.index_path)
   deliver(wanted, request.width, job, destination)
 }
 
-fn gather_with_retries(request: Request) -> Gathered {
+// Makes attempts until one of them gets all of the blocks from one version of the source.
+fn prepare(request: Request) -> Prepared {
   claim if succeeds {
-    last gather_blocks returned _ and is_asked_for(result.wanted, request)
+    last attempt returned _ and is_asked_for(result.wanted, request)
   }
+
+  // It has nothing to take back if it starts over.
+  claim never uses deliver
 
   // A pipe has nothing left to read, or never ends, so only a regular file is read a second time.
   claim before io.read(path, _) {
@@ -126,7 +131,7 @@ fn gather_with_retries(request: Request) -> Gathered {
 
   var (origin, given) = inputs.open(request.named)
   for _ in 1..max_attempts {
-    return gather(request, origin, given) catch failure {
+    return attempt(request, origin, given) catch failure {
       match failure {
         source.Changed(_) => Log.line("fillref: the source is changing, so this job starts over")
         sparse.Removed(_) => Log.line("fillref: the copy was removed, so this job starts over")
@@ -140,16 +145,18 @@ fn gather_with_retries(request: Request) -> Gathered {
     }
   }
 
-  gather(request, origin, given)
+  attempt(request, origin, given)
 }
 
-fn gather(request: Request, take origin: Source, given: Inputs) -> Gathered {
+fn attempt(request: Request, take origin: Source, given: Inputs) -> Prepared {
   claim if succeeds {
-    last gather_blocks returned _
-      and are_records_of(result.wanted, given, given.known, request.bed_options)
+    are_records_of(result.wanted, given, given.known, request.bed_options)
   }
 
-  // Printing waits for whoever reads it, so no block is locked by then.
+  claim if succeeds { fetch_blocks returned _ and check_index returned _ }
+
+  // Counting waits for the tally, and printing for whoever reads it, so no block is locked by then.
+  claim before SparseCopy.count_job(_, _, _) { sparse.holds_no_block() }
   claim if succeeds { sparse.holds_no_block() }
 
   // A job doesn't leave a copy that has lost its writes without trying to throw it away.
@@ -164,7 +171,11 @@ fn gather(request: Request, take origin: Source, given: Inputs) -> Gathered {
   local = cache.open(request.cache_folder, origin, request.block_size, request.patience)
 
   var job = Job.new(origin, local, request.patience)
-  gather_blocks(edit job, wanted) catch failure {
+  {
+    fetch_blocks(edit job, wanted)
+    check_index(edit job, wanted)
+    count_in_report(job)
+  } catch failure {
     if failure is sparse.Damaged(_) | sparse.Unsaved(_) {
       // The job keeps its blocks until the copy is gone, or another could mark them ready in a file
       // that has lost them.
@@ -176,20 +187,11 @@ fn gather(request: Request, take origin: Source, given: Inputs) -> Gathered {
     fail failure
   }
 
-  Gathered { job, wanted }
+  Prepared { job, wanted }
 }
 
-fn gather_blocks(edit job: Job, wanted: [Record]) {
-  claim before SparseCopy.count_job(_, _, _) { sparse.holds_no_block() }
-  claim if succeeds { sparse.holds_no_block() }
-
+fn fetch_blocks(edit job: Job, wanted: [Record]) {
   job.fill(answer.needed_spans(wanted, job.local.grid.file_size))
-  check_index(edit job, wanted)
-
-  // The letters matter more than the report does.
-  job.local.count_job(job.reused_bytes(), job.patience) catch io.Error(cause) {
-    Log.line("fillref: this job won't be in the report: {cause}")
-  }
 }
 
 fn check_index(edit job: Job, wanted: [Record]) {
@@ -197,4 +199,11 @@ fn check_index(edit job: Job, wanted: [Record]) {
 
   file_size = job.local.grid.file_size
   answer.check(wanted, file_size, span => job.fill_and_read(span))
+}
+
+// The letters matter more than the report does, so a job that can't be counted goes on.
+fn count_in_report(job: Job) {
+  job.local.count_job(job.reused_bytes(), job.patience) catch io.Error(cause) {
+    Log.line("fillref: this job won't be in the report: {cause}")
+  }
 }
