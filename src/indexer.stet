@@ -1,11 +1,11 @@
-// The index command, for a source that came without an index. It takes the file in pieces, since
+// The index command, for a source that came without an index. It takes the file in chunks, since
 // one line may be a whole chromosome.
 import ./destinations { Destination }
 import ./fasta { Span }
 import ./output
 import ./source { Source }
 
-const piece_bytes = 1 << 20
+const chunk_bytes = 1 << 20
 
 pub table Flaw  | message: LogLine {
   bad_header    | "expected a header, with \">\", a name and a line break"
@@ -45,8 +45,8 @@ pub fn run(source_path: Path, destination: Destination) {
   origin = Source.open(source_path)
   size = origin.stamp.size
   var indexer = Indexer {}
-  for from in 0..size by piece_bytes {
-    indexer.add(origin.read(Span { from, to: min(from + piece_bytes, size) }))
+  for from in 0..size by chunk_bytes {
+    indexer.add(origin.read(Span { from, to: min(from + chunk_bytes, size) }))
   }
 
   origin.confirm()
@@ -58,12 +58,12 @@ pub fn run(source_path: Path, destination: Destination) {
   }
 }
 
-fn Indexer.add(edit self, piece: [u8]) {
+fn Indexer.add(edit self, chunk: [u8]) {
   var at = 0
-  while at < piece.size {
-    end = at + piece[at..].find_or_end('\n')
-    @extend_line(piece[at..end])
-    if end < piece.size { @end_line() }
+  while at < chunk.size {
+    end = at + chunk[at..].find_or_end('\n')
+    @extend_line(chunk[at..end])
+    if end < chunk.size { @end_line() }
     at = end + 1
   }
 }

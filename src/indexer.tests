@@ -1,12 +1,12 @@
 import ./genomes { Genome }
 
-fn index_of(file: Str, piece_size: Int = 3) -> Text {
+fn index_of(file: Str, chunk_size: Int = 3) -> Text {
   var indexer = Indexer {}
-  for piece in file.bytes.chunks(piece_size) { indexer.add(piece) }
+  for chunk in file.bytes.chunks(chunk_size) { indexer.add(chunk) }
   indexer.finish()
 }
 
-test "the index is the same wherever the pieces are cut" {
+test "the index is the same wherever the chunks are cut" {
   file = "\n>one two\r\nACG\r\nTTT\r\nA\r\n\r\n>nil\n>last\nAC \nGT"
   expect index_of(file, each(1..=file.size))
     == "one\t7\t11\t3\t5\nnil\t0\t31\t0\t0\nlast\t4\t37\t2\t4\n"

@@ -23,7 +23,7 @@ const states_at = 2 * page_bytes
 const checksum_bytes = 4
 
 // A block is checked this much at a time, so that many jobs can share large ones.
-const verified_piece_bytes = 256 * page_bytes
+const verified_chunk_bytes = 256 * page_bytes
 
 data Header { stamp: Stamp, block_size: BlockSize }
 
@@ -294,10 +294,10 @@ pub fn SparseCopy.verify(self, block: Size) -> List<u32> {
 
     invariant from > span.from or checksum == 0
 
-    to = min(from + verified_piece_bytes, span.to)
-    piece = @read(Span { from, to })
-    checksum = crc.crc32c(checksum, piece)
-    page_checksums.append(piece.chunks(page_bytes).map(page => crc.crc32c(0, page)))
+    to = min(from + verified_chunk_bytes, span.to)
+    chunk = @read(Span { from, to })
+    checksum = crc.crc32c(checksum, chunk)
+    page_checksums.append(chunk.chunks(page_bytes).map(page => crc.crc32c(0, page)))
     from = to
   }
 
