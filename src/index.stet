@@ -14,6 +14,9 @@ pub table Flaw    | message: LogLine {
 
 pub data Invalid { line_number: Int, flaw: Flaw }
 
+// The source doesn't have this sequence where the index says.
+pub data Stale { name: Text }
+
 // The index is the one that the user chose, or else the one beside the source.
 pub fn path_for(source_path: Path, chosen: Path?) -> Path { chosen else "{source_path}.fai" }
 

@@ -2,7 +2,6 @@
 // then prints. So if the source changes, it can start over with nothing to take back.
 import io
 import tasks
-import ./answer
 import ./bed
 import ./blocks { BlockSize }
 import ./cache
@@ -10,6 +9,7 @@ import ./delivery { deliver }
 import ./destinations { Destination }
 import ./fill { Job }
 import ./index
+import ./index_check
 import ./inputs { Inputs }
 import ./records { Record }
 import ./regions
@@ -191,14 +191,14 @@ fn attempt(request: Request, take origin: Source, given: Inputs) -> Prepared {
 }
 
 fn fetch_blocks(edit job: Job, wanted: [Record]) {
-  job.fill(answer.needed_spans(wanted, job.local.grid.file_size))
+  job.fill(index_check.needed_spans(wanted, job.local.grid.file_size))
 }
 
 fn check_index(edit job: Job, wanted: [Record]) {
   claim if succeeds { sparse.holds_no_block() }
 
   file_size = job.local.grid.file_size
-  answer.check(wanted, file_size, span => job.fill_and_read(span))
+  index_check.check(wanted, file_size, span => job.fill_and_read(span))
 }
 
 // The letters matter more than the report does, so a job that can't be counted goes on.

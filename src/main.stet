@@ -2,7 +2,6 @@
 import cli
 import io
 import settings
-import ./answer
 import ./bed
 import ./blocks { BlockSize }
 import ./cache
@@ -163,7 +162,7 @@ fn main() -> u8 {
         stop(:bad_request, "line {e.line_number} of the source: {e.flaw.message}")
       regions.Invalid(e) => stop(:bad_request, "region {e.title}: {e.flaw.message}")
       bed.Invalid(e) => stop(:bad_request, "line {e.line_number} of the BED file: {e.flaw.message}")
-      answer.StaleIndex(e) => stop(:bad_request, "the index doesn't match the source at {e.name}")
+      index.Stale(e) => stop(:bad_request, "the index doesn't match the source at {e.name}")
       source.Changed(_) => stop(:try_later, "the source is still being written, so try again later")
       cache.Busy(_) => stop(:try_later, "gave up waiting for a job that is making a copy")
       fill.GaveUp(_) => stop(:try_later, "gave up waiting for blocks that another job is copying")

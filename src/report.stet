@@ -2,7 +2,6 @@
 import io
 import printf
 import unicode
-import ./answer
 import ./blocks { Grid }
 import ./cache
 import ./fasta { Sequence, Span }
@@ -57,7 +56,7 @@ fn summary(local: SparseCopy, states: [State]) -> Text {
 fn sequence_table(known: Index, grid: Grid, states: [State]) -> Text {
   var rows: List<List<Text>> = [["sequence", "letters", "in the copy", "coverage"]]
   for name, sequence in known.sequences {
-    if sequence.end() > grid.file_size { fail answer.StaleIndex { name } }
+    if sequence.end() > grid.file_size { fail index.Stale { name } }
     ready = ready_letters(sequence, grid, states)
     if ready == 0 { continue }
     length = sequence.length

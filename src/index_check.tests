@@ -1,5 +1,4 @@
 import ./genomes { Genome }
-import ./index
 
 type LineLetters = Int where 2 <= it <= 5000
 type Lines = Int where 2 <= it <= 40
@@ -15,7 +14,7 @@ fn expect_right_or_refused(older: Genome, newer: Genome) {
   file = newer.files().0.into_bytes()
   for position in 0..sequence.length by sequence.length / 100 + 1 {
     region = record_of(sequence, position, position + 1)
-    check([region], file.size, span => copy file[span.from..span.to]) catch StaleIndex(_) {
+    check([region], file.size, span => copy file[span.from..span.to]) catch index.Stale(_) {
       expect newer != older
       continue
     }
