@@ -6,6 +6,9 @@ import ./index
 import ./index_check { chunk_bytes, letters_of }
 import ./records { Piece, Record, joined }
 import ./sparse { copy_reads_as }
+import ./wrapping { column_after, columns_add_up, wrap, wrapped, wraps_in_parts, wraps_on }
+
+part answer_proofs
 
 // A record as FASTA: its title, and then its letters in `file`, with `width` of them in a line, or
 // all of them if that's 0.
@@ -195,143 +198,4 @@ fn read_letters(record: Record, chunk: Span, job: Job) -> List<u8> {
 
   letters = letters_of(record.sequence, chunk.from, job.read(chunk))
   if record.is_reversed { records.reverse_complement(letters) } else { letters }
-}
-
-// Breaks letters into lines. `column` is how many letters the unfinished line has.
-fn wrap(letters: [u8], width: Size, edit column: Size) -> List<u8> {
-  require width == 0 or column < width
-
-  // Wrapping adds line breaks, and changes nothing else.
-  claim result.filter(byte => byte != '\n') == letters.filter(byte => byte != '\n')
-
-  // They come just where a line is full.
-  claim result == wrapped(letters, width, old column)
-  claim column == column_after(old column + letters.size, width)
-
-  var lines = List<u8>(), done = 0
-  while done < letters.size {
-    invariant 0 <= done <= letters.size and column == column_after(old column + done, width)
-
-    // The lines so far are the letters that are done, wrapped.
-    invariant lines == wrapped(letters[..done], width, old column)
-
-    end = if width == 0 { letters.size } else { min(done + width - column, letters.size) }
-    proof wraps_in_pieces(letters[..done], letters[done..end], width, old column)
-    proof wraps_one_line(letters[done..end], width, column)
-    prove letters[..end] == letters[..done] + letters[done..end]
-    lines.extend(letters[done..end])
-    column += end - done
-    done = end
-    if column == width {
-      lines.push('\n')
-      column = 0
-    }
-  }
-
-  lines
-}
-
-// The letters, with a line break after each one that fills a line. The first line has `column`
-// letters already.
-spec fn wrapped(letters: [u8], width: Size, column: Int) -> [u8] {
-  last = letters.last() else return []
-  line_break: [u8] = if column_after(column + letters.size, width) == 0 { ['\n'] } else { [] }
-  wrapped(letters[..letters.size - 1], width, column) + [last] + line_break
-}
-
-spec fn column_after(count: Int, width: Size) -> Int {
-  if width == 0 { count } else { count % width }
-}
-
-proof fn wraps_in_pieces(first: [u8], second: [u8], width: Size, column: Int) {
-  require column >= 0
-  decreases second.size
-  claim wrapped(first + second, width, column)
-    == wrapped(first, width, column)
-      + wrapped(second, width, column_after(column + first.size, width))
-
-  if not second.is_empty() {
-    wraps_in_pieces(first, second[..second.size - 1], width, column)
-    columns_add_up(column + first.size, second.size, width)
-  }
-}
-
-proof fn columns_add_up(count: Int, more: Int, width: Size) {
-  require count >= 0, more >= 0
-  claim column_after(column_after(count, width) + more, width) == column_after(count + more, width)
-}
-
-proof fn wraps_one_line(letters: [u8], width: Size, column: Int) {
-  require column >= 0, width == 0 or (column < width and column + letters.size <= width)
-  decreases letters.size
-  claim wrapped(letters, width, column)
-    == if width > 0 and column + letters.size == width { letters + ['\n'] } else { letters }
-
-  if not letters.is_empty() { wraps_one_line(letters[..letters.size - 1], width, column) }
-}
-
-// The letters at these positions, as the record prints them.
-spec fn piece_letters(record: Record, from: Int, to: Int, file: [u8]) -> [u8] {
-  claim if from <= to { result.size == to - from }
-
-  record.as_printed(record.sequence.letters_in(file, from, to))
-}
-
-// The first `count` letters that are printed of a piece.
-spec fn first_letters(record: Record, piece: Piece, count: Int, file: [u8]) -> [u8] {
-  from = if record.is_reversed { piece.to - count } else { piece.from }
-  piece_letters(record, from, from + count, file)
-}
-
-// The letters of the first `count` pieces that are printed.
-spec fn first_pieces(record: Record, count: Int, file: [u8]) -> [u8] {
-  require 0 <= count <= record.pieces.size
-
-  from = if record.is_reversed { record.pieces.size - count } else { 0 }
-  record.as_printed(joined(record.sequence, record.pieces[from..from + count], file))
-}
-
-// Whether wrapping `first` and then `second` is the same as wrapping `whole`.
-spec fn wraps_on(first: [u8], second: [u8], whole: [u8], width: Size, column: Int) -> Bool {
-  middle = column_after(column + first.size, width)
-  wrapped(whole, width, column) == wrapped(first, width, column) + wrapped(second, width, middle)
-    and column_after(column + whole.size, width) == column_after(middle + second.size, width)
-}
-
-proof fn next_letters(
-  record: Record,
-  piece: Piece,
-  done: Int,
-  from: Int,
-  count: Int,
-  width: Size,
-  column: Int,
-  file: [u8],
-) {
-  require done >= 0, count >= 0, column >= 0
-  require from == if record.is_reversed { piece.to - done - count } else { piece.from + done }
-
-  spec before = first_letters(record, piece, done, file)
-  spec added = piece_letters(record, from, from + count, file)
-  spec whole = first_letters(record, piece, done + count, file)
-  claim wraps_on(before, added, whole, width, column)
-
-  prove whole == before + added
-  wraps_in_pieces(before, added, width, column)
-  columns_add_up(column + done, count, width)
-}
-
-proof fn next_piece(record: Record, done: Int, piece: Piece, width: Size, file: [u8]) {
-  require 0 <= done < record.pieces.size
-  require piece
-    == record.pieces[if record.is_reversed { record.pieces.size - 1 - done } else { done }]
-
-  spec before = first_pieces(record, done, file)
-  spec added = piece_letters(record, piece.from, piece.to, file)
-  spec whole = first_pieces(record, done + 1, file)
-  claim wraps_on(before, added, whole, width, 0)
-
-  prove whole == before + added
-  wraps_in_pieces(before, added, width, 0)
-  columns_add_up(before.size, added.size, width)
 }
