@@ -1,5 +1,5 @@
-// The get command. A job gathers every block that it needs into the copy of one version, and only
-// then prints. So if the source changes, it can start over with nothing to take back.
+// The get command. A job gets every block that it needs into the copy of one version, and only then
+// prints or saves. So if the source changes, it can start over with nothing to take back.
 import io
 import tasks
 import ./bed
@@ -124,6 +124,7 @@ fn prepare(request: Request) -> Prepared {
   }
 
   // An attempt confirms its version of the source after the index was read.
+  claim never uses index.load except [inputs.open, Inputs.reopen]
   claim before cache.open(_, _, _, _) {
     after index.load(_) returned _ { Source.confirm returned _ }
       and after Source.open(_) returned _ { Source.confirm returned _ }

@@ -2,7 +2,7 @@
 // scenarios/, which has a file for each other topic.
 import server/scenarios { run_command, write_file }
 import ./scenarios/machine {
-  names_in, printed, run_bed, run_get, with_readme_reference, with_small_reference,
+  names_in, printed, refused, run_bed, run_get, with_readme_reference, with_small_reference,
 }
 
 // Only this file can name main, so every scenario starts its machine here.
@@ -78,5 +78,14 @@ test "a flank is any whole number that isn't negative" with scenarios {
     expect run_bed("{option} {each("-1", "1.5", "1k")}", ["chr1\t2\t4"]).exit_code == 2
     expect run_bed("{option} 99999999999999999999", ["chr1:5\t0\t5"])
       == printed(">chr1:5:1-5\nGGATC\n")
+  })
+}
+
+test "a get opens its regions, then its BED file, its source and its index" with scenarios {
+  with_machine(() => {
+    for name in ["list", "a.bed", "./ref.fa", "ref.fa.fai"] {
+      expect run_get("--bed a.bed -r list") == refused(3, "\"{name}\": no such file or folder")
+      write_file(name, "")
+    }
   })
 }
