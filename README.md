@@ -1,21 +1,41 @@
 # fillref
 
-Many jobs, one huge FASTA reference in a slow folder. `fillref` gives each job the stretches that it
-asks for out of a sparse local copy, which the jobs fill together. A job locks and copies the blocks
-that are missing, skips those that another job is copying, and takes over those of a job that died.
-There's no daemon and nothing to set up. It runs on Linux.
+`fillref` prints stretches of sequence from a huge FASTA reference that's kept in a slow folder, such
+as a network share. It's meant for a Linux machine on which many jobs read the same reference.
+
+The jobs share one sparse copy of the reference, in a cache folder on a local disk. Each job copies
+only the blocks that it needs and that are still missing. It skips ahead when another job is copying
+one of them, and takes over the blocks of a job that has died. There's no daemon to run.
+
+Below, the *source* is the reference, which has to be uncompressed. Its *index* is a `.fai` file, as
+`samtools faidx` writes it, and a *job* is one run of `fillref`.
 
 ## Running it
 
-Build it with `stet release -o out/fillref`, and put `out/` on your PATH. Then:
+In this folder, build the program and put it on your PATH:
+
+    stet release -o out/fillref
+    export PATH="$PWD/out:$PATH"
+
+Then, in an empty folder, make a tiny reference and ask for two regions of it:
 
     printf '>chr1 demo\nACGTACGT\nTTGGCCAA\nNN\n>chr2\nacgt\n' > ref.fa
     fillref index ref.fa -o ref.fa.fai    # or use the one from samtools faidx
     fillref get ref.fa --cache cache chr1:7-12 chr2
+
+It prints them as FASTA records:
+
+    >chr1:7-12
+    GTTTGG
+    >chr2
+    acgt
+
+A second job finds its letters in the copy already:
+
     fillref get ref.fa --cache cache chr1:1-4
     fillref report ref.fa --cache cache
 
-`get` prints FASTA records, here `GTTTGG`, `acgt` and `ACGT`. The report is:
+That job's record has the letters `ACGT`, and the report shows the copying that it avoided:
 
     source                    43 bytes, in 1 block of 256K
     coverage                  100.0%, 43 bytes, in 1 block
@@ -45,8 +65,8 @@ A region is `NAME`, `NAME:FIRST` or `NAME:FIRST-LAST`. Positions count from 1 an
 In any command, an option can only be given once. Regions may repeat. `--bed` and `--regions` can't
 both be standard input, or the same pipe, by any name.
 
-It exits with 1 for a bad region or BED line or an index that doesn't fit the source, 2 for a bad
-command line, 3 for a file that can't be read or written, and 4 if it's worth trying again later.
+A job exits with 1 for a bad region or BED line or an index that doesn't fit the source, 2 for a
+bad command line, 3 for a file that can't be read or written, and 4 if it's worth trying again later.
 
 A cache holds a copy of each source, which the symbolic links to that source share. When a source
 changes, the next job starts a new copy. You can delete the cache's files at any time, and the folder
@@ -131,80 +151,99 @@ fetched or printed, and the message has the number of the first such line.
   shares the cache could plant one. The only devices that it writes to are terminals, `/dev/null`,
   `/dev/zero`, `/dev/full`, `/dev/random` and `/dev/urandom`. The limits in package.stet enforce both.
 
-## How sure it is
+## What's proved and what's tested
 
-The proofs are about what one job does, whatever the system answers. That the kernel's locks, syncs
-and timestamps keep their promises is assumed. They don't show that a good request gets an answer:
-that's only tested.
+You can rely on a `get` that succeeds to print a record for each region and feature, in order, with
+just the letters that the index points to in the local copy. That's proved. So is the rule that a block
+is only marked ready once it has been copied from an unchanged source and synced to the disk. It's only
+tested that many jobs together keep the copy the same as the source, and that a saved answer is whole.
+The known exceptions are under "Limits".
 
-**Proved**
-- *Regions.* A region that's accepted has the sequence and the positions that its title spells out.
+### Proved
+
+The proofs are about what one job does, whatever the system answers. They assume that the kernel's
+locks, syncs and timestamps keep their promises. They don't show that a good request gets an answer,
+which is only tested.
+
+- A `get` that succeeds prints a record for each region and then each feature that it read, in order,
+  and nothing else. Each has just the letters at its positions, or their reverse complement, wrapped
+  at the chosen width, however long it is. This supposes that the copy's bytes don't change meanwhile.
+- A region that's accepted has the sequence and the positions that its title spells out.
   `NAME:FIRST-LAST` in plain digits, unless that's itself a name, is accepted just when the sequence
   has those positions.
-- *BED lines.* A line that isn't skipped is accepted just when it keeps the rules above. Its record
-  has the title, strand, exons and flanks that the line and the options spell out. It's never empty,
-  and has no position twice. A job only opens the cache once every region and line is accepted.
-- *Output.* A `get` that succeeds prints a record for each region and then each feature asked for, in
-  order, and nothing else. Each has just the letters at its positions, or their reverse complement,
-  wrapped at the chosen width, however long it is. The letters are those that the index points to in
-  the local copy, supposing that the copy's bytes don't change meanwhile.
-- *Saving.* A `get` that succeeds makes the same bytes with `--output` as without. `get` and `index`
-  save only to the file that was named, or to where the system says that name leads, after seeing that
-  it isn't the source. A `get` saves or prints only after seeing that its output is neither the source
-  nor its index file. That the output then has those bytes, and never a part of them, is only tested.
-- *The copy's file.* It holds a header, the report's counts, and each block with its checksum and its
-  ready mark. At any size, these all fit in the file and no two overlap. Writing a block, a mark or
-  the counts touches nothing else, and a block is read from where it was written. Each block has an
+- A BED line that isn't skipped is accepted just when it keeps the rules above. Its record has the
+  title, strand, exons and flanks that the line and the options spell out. It's never empty, and has
+  no position twice. A job only opens the cache once every region and line is accepted.
+- A `get` that succeeds makes the same bytes with `--output` as without. `get` and `index` save only to
+  the file that was named, or to where the system says that name leads, after seeing that it isn't the
+  source. A `get` saves or prints only after seeing that its output is neither the source nor its
+  index file.
+- A job takes letters only from ready blocks, after syncing the copy and comparing them with their
+  checksums. It prints nothing until it has all of its blocks, and fetches nothing after that.
+- A block is marked ready only after that part of the source was written to it, the source was found
+  unchanged, and a sync to the disk succeeded.
+- A job finds the source unchanged only if, opened afresh, it has the size, inode, mtime and ctime
+  that the job began with. It uses only a copy that's labeled with those. It begins a new copy only
+  after pausing, and then finding the source unchanged.
+- A `get` that starts over reads its index again only if it has seen that it's a regular file.
+- Given the stretches of the source that it needs, a job goes after the blocks that hold them, and no
+  others. It fetches a block only after locking it and finding that it isn't ready, and unlocks it
+  only after marking it ready.
+- A job has no block locked while it waits for other jobs, or when it goes on to print. One that fails
+  keeps its locks until it closes the copy. A job that has locked the cache folder, to make a copy,
+  waits for neither a block nor the source.
+- The copy's file holds a header, the report's counts, and each block with its checksum and its ready
+  mark. At any size, these all fit in the file and no two overlap. Writing a block, a mark or the
+  counts touches nothing else, and a block is read from where it was written. Each block has an
   exclusive lock of its own.
-- *Fetching.* Given the stretches of the source that it needs, a job goes after the blocks that hold
-  them, and no others. It fetches a block only after locking it and finding that it isn't ready, and
-  unlocks it only after marking it ready.
-- *Marking.* A block is marked ready only after that part of the source was written to it, the source
-  was found unchanged, and a sync to the disk succeeded.
-- *Reading.* A job takes letters only from ready blocks, after syncing the copy and comparing them
-  with their checksums. It prints nothing until it has all of its blocks, and fetches nothing after
-  that.
-- *Versions.* A job finds the source unchanged only if, opened afresh, it has the size, inode, mtime
-  and ctime that the job began with. It uses only a copy that's labeled with those. It begins a new
-  copy only after pausing, and then finding the source unchanged.
-- *Starting over.* A `get` reads its index again only if it has seen that it's a regular file.
-- *Waiting.* A job has no block locked while it waits for other jobs, or when it goes on to print. One
-  that fails keeps its locks until it closes the copy. A job that has locked the cache folder, to
-  make a copy, waits for neither a block nor the source.
 
-**Checked on every run of `get`**
+### Checked on every run of `get`
+
 - Each block of an answer matches its checksum before the printing begins, and each 4K page of it is
-  checked again whenever it's read.
-- A job reads only blocks that it has checked.
+  checked again whenever it's read. A job reads only blocks that it has checked.
 - For each sequence that's asked for, the header, the first 1,024 letters and the end are where the
   index says. So is every line break in a region or a piece of a feature, and the nearest one on each
   side of it.
 
-**Only tested**
-- That those steps add up across jobs: the copy's bytes are the source's, the locks keep jobs apart,
-  no block is copied twice, and a dead or failed job's blocks are recovered. This uses real
-  processes, and simulated kills, power cuts and failing disks. The known exceptions are under
-  "Limits".
-- That an output file gets the whole answer or stays as it was, and what's said if it can't be saved.
-  This uses real kills, pipes and devices, a chromosome of 240 million letters, and a simulated kill,
-  power cut, failing disk or second job at each of a job's file operations.
-- Telling a descriptor's name from an ordinary link, whatever the job's streams are redirected to.
-- That jobs don't slow each other down: a job among others holds few locks, and checks a large block
-  in little memory. slow/crowd.py, which is run by hand, times 64 jobs with blocks of 4K to 1G.
-- Reading the command line and the index, and the check of the index against the source. That a
-  repeated option is refused, and so is one input for both `--bed` and `--regions`.
-- That a job which starts over keeps a piped index, and reads an index file afresh.
-- Splitting a BED file into numbered lines, which of them are skipped, and what's said of the first
-  bad one.
-- Which stretches of the source a `get` needs, and so that introns are left alone.
-- Making a new copy, reading its header back, and that the header fits in its page. That a job which
-  was held up leaves a newer version's copy alone.
-- That damage during a job is noticed, that a copy is thrown away if it's damaged or its sync fails,
-  and that `--wait` is kept.
-- That a change to the source shows in its size, inode or times, and how long a job pauses to be sure
-  of that. The source is changed, and the cache deleted, at each of a job's file operations in turn.
-  It hasn't been tried on a network file system.
-- That no copy is begun while the source is open for writing. Linux only tells this for a file on a
-  local disk, to its owner or root. For any other source, the job relies on a longer pause.
-- What the report and the index command print. The compiler checks that they write to no file, other
-  than the index's `--output`.
+### Only tested
+
+The tests use real processes, kills, pipes and devices, and a chromosome of 240 million letters. On a
+simulated machine they also cut the power and fail the disk, and they change the source, delete the
+cache or run a second job at each of a job's file operations in turn. Nothing has been tried on a
+network file system, with a second user or with a real power cut.
+
+- The copy's bytes are the source's, the locks keep jobs apart, no block is copied twice, and the
+  blocks of a job that dies or fails are recovered.
+- An output file gets the whole answer or stays as it was, and a job that can't save it says why. An
+  ordinary link isn't mistaken for a descriptor's name, wherever the job's streams are redirected.
+- A change to the source shows in its size, inode or times, and a job pauses for long enough to be sure
+  of that. No copy is begun while the source is open for writing. Linux only tells this for a file on
+  a local disk, to its owner or root, so for any other source the job relies on a longer pause.
+- `get` refuses an index that doesn't fit the source, and accepts one that does. A job that starts
+  over keeps a piped index, and reads an index file afresh.
+- The command line, the index and a file of regions are read correctly. A repeated option is refused,
+  and so is one pipe for both `--bed` and `--regions`. A BED file is split into numbered lines, the
+  right ones are skipped, and the first bad one is named.
+- A `get` works out which stretches of the source it needs, and so leaves introns alone.
+- Damage during a `get` is noticed, and a copy is thrown away if it's damaged or its sync fails.
+- A new copy's header fits in its page and reads back, and a job that was held up leaves a newer
+  version's copy alone.
+- A job keeps to `--wait`. It holds few locks while other jobs are copying, and checks a large block in
+  little memory, so that jobs don't slow each other down.
+- `report` and `index` print the right text. The compiler checks that they open no file to write it,
+  other than the index's `--output`.
+
+## Working on it
+
+A change has to keep the rules in NOTES.md, and pass both of these:
+
+    stet prove --thorough
+    stet test --thorough --scripts
+
+To follow a `get`, begin at `run` in src/lookup.stet. It reads what it's given (inputs.stet), opens the
+copy (cache.stet), fetches its blocks (fill.stet), checks the index (index_check.stet), and then prints
+or saves (delivery.stet).
+
+A module's tests are beside it, and those in src/scenarios/ run the whole program on a simulated
+machine. The scripts in test/ run the built program. slow/crowd.py, which is run by hand, times 64 jobs
+with blocks of 4K to 1G.
