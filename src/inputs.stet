@@ -1,5 +1,5 @@
 // What a `get` is given: regions, BED lines and an index. Each may come from a pipe, which can only
-// be read once. So they're all read before the job's first attempt, and kept for any later ones.
+// be read once. So they're all read here, and `Inputs` keeps them for a job that starts over.
 import cli
 import io
 import ./bed
@@ -19,9 +19,11 @@ pub data Named {
 pub type Inputs {
   pub readonly titles: List<Text>,
   pub readonly bed_lines: List<bed.Line>,
-  pub readonly known: Index,
-  can_reread_index: Bool,
+  piped_index: List<u8>? = none,
 }
+
+// The version of the source that one attempt works on, and its index.
+pub data Reference { origin: Source, known: Index }
 
 // Whichever of two inputs was read first would leave nothing for the other.
 pub table Clash  | message: LogLine {
@@ -29,11 +31,7 @@ pub table Clash  | message: LogLine {
   same_pipe      | "--bed and --regions can't both be the same pipe"
 }
 
-// Reads the inputs, and opens the source for the first attempt.
-pub fn open(named: Named) -> (Source, Inputs) {
-  // The index is read after the source is opened, so confirming that version covers the index too.
-  claim before index.load(path) { path == named.index_path and Source.open returned _ }
-
+pub fn read(named: Named) -> Inputs {
   if named.regions_file is some(list) and named.bed_file is some(features) {
     keep_apart(list.path(), features.path())
   }
@@ -41,24 +39,21 @@ pub fn open(named: Named) -> (Source, Inputs) {
   var titles = copy named.titles, bed_lines = List<bed.Line>()
   if named.regions_file is some(list) { titles.append(read_titles(list.path())) }
   if named.bed_file is some(features) { bed_lines = read_bed_lines(features.path()) }
-
-  origin = Source.open(named.source_path)
-  can_reread_index = is_regular_file(named.index_path)
-  (origin, Inputs { titles, bed_lines, known: index.load(named.index_path), can_reread_index })
+  Inputs { titles, bed_lines }
 }
 
-// Opens the source for a later attempt. It may have a new index by now, so that's read afresh if
-// it can be.
-pub fn Inputs.reopen(edit self, named: Named) -> Source {
-  claim before index.load(path) { path == named.index_path and Source.open returned _ }
+// Each attempt calls this, since a source that has changed may have a new index file too.
+pub fn Inputs.open_reference(edit self, named: Named) -> Reference {
+  // The index is read after the source is opened, so confirming that version covers the index too.
+  claim before io.read(path, _) { path == named.index_path and Source.open returned _ }
 
   origin = Source.open(named.source_path)
-  if @can_reread_index {
-    @can_reread_index = is_regular_file(named.index_path)
-    @known = index.load(named.index_path)
-  }
+  Reference { origin, known: @load_index(named.index_path) }
+}
 
-  origin
+fn Inputs.load_index(edit self, path: Path) -> Index {
+  if @piped_index is none and not is_regular_file(path) { @piped_index = io.read(path) }
+  if @piped_index is some(contents) { index.parse(contents) } else { index.load(path) }
 }
 
 fn keep_apart(list: Path?, features: Path?) {

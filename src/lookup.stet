@@ -10,7 +10,7 @@ import ./destinations { Destination }
 import ./fill { Job }
 import ./index
 import ./index_check
-import ./inputs { Inputs }
+import ./inputs { Inputs, Reference }
 import ./records { Record }
 import ./regions
 import ./source { Source }
@@ -34,7 +34,7 @@ data Prepared { job: Job, wanted: List<Record> }
 // Whether these are the records of the regions and BED lines that were read, in their order, by the
 // index that was loaded last.
 spec fn is_asked_for(wanted: [Record], request: Request) -> Bool {
-  last index.load returned known and any inputs.open(named) returned (_, given) {
+  last Inputs.load_index returned known and any inputs.read(named) returned given {
     identical(named, request.named) and are_records_of(wanted, given, known, request.bed_options)
   }
 }
@@ -52,11 +52,11 @@ spec fn are_records_of(
     }
 }
 
-fn resolve(given: Inputs, options: bed.Options) -> List<Record> {
-  claim if succeeds { are_records_of(result, given, given.known, options) }
+fn resolve(given: Inputs, known: index.Index, options: bed.Options) -> List<Record> {
+  claim if succeeds { are_records_of(result, given, known, options) }
 
-  given.titles.map(title => regions.resolve(given.known, title))
-    + given.bed_lines.map(line => bed.resolve(given.known, line, options))
+  given.titles.map(title => regions.resolve(known, title))
+    + given.bed_lines.map(line => bed.resolve(known, line, options))
 }
 
 pub fn run(request: Request, destination: Destination) {
@@ -124,15 +124,18 @@ fn prepare(request: Request) -> Prepared {
   }
 
   // An attempt confirms its version of the source after the index was read.
-  claim never uses index.load except [inputs.open, Inputs.reopen]
+  claim never uses Inputs.load_index except [Inputs.open_reference]
   claim before cache.open(_, _, _, _) {
-    after index.load(_) returned _ { Source.confirm returned _ }
-      and after Source.open(_) returned _ { Source.confirm returned _ }
+    after Inputs.load_index(_, _) returned _ { Source.confirm returned _ }
   }
 
-  var (origin, given) = inputs.open(request.named)
+  // Both are the ones that the request names.
+  claim before Inputs.open_reference(_, named) { identical(named, request.named) }
+
+  var given = inputs.read(request.named)
   for _ in 1..max_attempts {
-    return attempt(request, origin, given) catch failure {
+    reference = given.open_reference(request.named)
+    return attempt(request, given, reference) catch failure {
       match failure {
         source.Changed(_) => Log.line("fillref: the source is changing, so this job starts over")
         sparse.Removed(_) => Log.line("fillref: the copy was removed, so this job starts over")
@@ -141,17 +144,17 @@ fn prepare(request: Request) -> Prepared {
       }
 
       _ = tasks.sleep(retry_pause)
-      origin = given.reopen(request.named)
       continue
     }
   }
 
-  attempt(request, origin, given)
+  reference = given.open_reference(request.named)
+  attempt(request, given, reference)
 }
 
-fn attempt(request: Request, take origin: Source, given: Inputs) -> Prepared {
+fn attempt(request: Request, given: Inputs, take reference: Reference) -> Prepared {
   claim if succeeds {
-    are_records_of(result.wanted, given, given.known, request.bed_options)
+    are_records_of(result.wanted, given, reference.known, request.bed_options)
   }
 
   claim if succeeds { fetch_blocks returned _ and check_index returned _ }
@@ -166,9 +169,11 @@ fn attempt(request: Request, take origin: Source, given: Inputs) -> Prepared {
   // A bad region or BED line stops the job before it has touched the cache.
   claim before cache.open(_, _, _, _) { resolve returned _ }
 
+  Reference { origin, known } = take reference
+
   // If the source has changed by now, the index may be the next version's.
   origin.confirm()
-  wanted = resolve(given, request.bed_options)
+  wanted = resolve(given, known, request.bed_options)
   local = cache.open(request.cache_folder, origin, request.block_size, request.patience)
 
   var job = Job.new(origin, local, request.patience)
